@@ -1,0 +1,227 @@
+// A batch of beans, and where each one is. Other modules can only change a Batch through these
+// methods, so its rules hold whatever walls they draw and whatever air they blow.
+import ./bean { Bean, Gust }
+import ./board { Cell, Field }
+import ./dice { Dice }
+import ./motion { Around, Body, Neighbor }
+
+pub const size = 540
+pub type BeanId = Int where 0 <= it < size
+
+// The chute has three legs. The feed pours a new batch in from above, the flue catches beans that
+// are blown out of the top, and the funnel catches those that fall out of the bottom.
+pub table Leg | steps: Int {
+  feed        | 170
+  flue        | 170
+  funnel      | 36
+}
+
+// `x` is where the bean crosses the board's edge.
+pub data Ride { leg: Leg, x: Int, steps_left: Int }
+
+pub type Place = chamber(Body) | chute(Ride) | tray
+
+pub fn Place.cell(self) -> Cell? {
+  if self is :chamber(body) { body.cell() } else { none }
+}
+
+pub type Batch {
+  pub readonly beans: List<Bean>,
+  pub readonly places: List<Place>,
+  pub readonly occupants: Field<BeanId?>,
+  dice: Dice,
+} where beans.size == size and places.size == size
+  // A bean that's in the chamber is on the board, and has a cell to itself.
+  claim every id in 0..size {
+    if @places[id] is :chamber(body) { body.cell() is some(cell) and @occupants[cell] == id }
+  }
+  // No cell is blocked by a bean that has left it.
+  claim every cell in 0..board.cell_count {
+    if @occupants[cell] is some(id) { @places[id].cell() == cell }
+  }
+
+const mouth_width = 14
+const beans_fed_each_step = 3
+
+// Raw beans, queued in the feed.
+pub fn Batch.new(seed: u32) -> Batch {
+  var dice = Dice.new(seed), beans = List<Bean>(), places = List<Place>()
+  for id in 0..size {
+    invariant beans.size == id and places.size == id
+    invariant every place in places { place is :chute(_) }
+
+    beans.push(Bean.new(120_000 + dice.roll(10_001) + dice.roll(10_001)))
+    column = (board.columns - mouth_width) / 2 + id * 5 % mouth_width
+    steps_left = id / beans_fed_each_step
+    places.push(:chute(Ride { leg: :feed, x: motion.middle_of(column), steps_left }))
+  }
+
+  Batch { beans, places, occupants: List.filled(board.cell_count, none), dice }
+}
+
+// ## The rules of a step
+
+// Whether a bean that was in the chamber is now higher up, even by a fraction of a cell.
+pub spec fn has_risen(before: Body, after: Place) -> Bool {
+  match after {
+    :chamber(body) => body.y < before.y
+    :chute(ride) => ride.leg != :funnel
+    :tray => true
+  }
+}
+
+pub spec fn moves_fairly(
+  bean: Bean,
+  before: Place,
+  after: Place,
+  walls: [Bool],
+  gusts: [Gust],
+) -> Bool {
+  match before {
+    :chamber(body) => {
+      cell = body.cell() else return false
+      keeps_out_of_walls = if after.cell() is some(next) { next == cell or not walls[next] }
+      keeps_out_of_walls
+        and after != :tray
+        and (not has_risen(body, after) or bean.is_lifted_by(gusts[cell]))
+    }
+    :chute(_) => if after.cell() is some(next) { not walls[next] }
+    :tray => after == :tray
+  }
+}
+
+pub spec fn roasts_fairly(before: Bean, after: Bean, place: Place) -> Bool {
+  darkening = if place is :chamber(_) { bean.browning(before.temperature) } else { 0 }
+  after.color == min(before.color + darkening, bean.charcoal)
+}
+
+// Moves and warms every bean once.
+pub fn Batch.step(edit self, walls: Field<Bool>, gusts: Field<Gust>) {
+  claim every id in 0..size {
+    moves_fairly((old @beans)[id], (old @places)[id], @places[id], walls, gusts)
+  }
+
+  claim every id in 0..size {
+    roasts_fairly((old @beans)[id], @beans[id], (old @places)[id])
+  }
+
+  claim every id in 0..size { @beans[id].color >= (old @beans)[id].color }
+
+  for id in 0..size {
+    invariant every done in 0..id {
+      moves_fairly((old @beans)[done], (old @places)[done], @places[done], walls, gusts)
+    }
+
+    invariant every done in 0..id {
+      roasts_fairly((old @beans)[done], @beans[done], (old @places)[done])
+    }
+
+    invariant every later in id..size {
+      @beans[later] == (old @beans)[later] and @places[later] == (old @places)[later]
+    }
+
+    @step_bean(id, walls, gusts)
+  }
+}
+
+fn Batch.step_bean(edit self, id: BeanId, walls: Field<Bool>, gusts: Field<Gust>) {
+  claim moves_fairly((old @beans)[id], (old @places)[id], @places[id], walls, gusts)
+  claim roasts_fairly((old @beans)[id], @beans[id], (old @places)[id])
+  claim every other in 0..size {
+    other == id or (@beans[other] == (old @beans)[other] and @places[other] == (old @places)[other])
+  }
+
+  match @places[id] {
+    :chamber(body) => {
+      gust = gusts[body.cell() else panic("a bean in the chamber is on the board")]
+      next = body.next(@beans[id], gust, @around(body, walls), edit @dice)
+      @beans[id].warm(gust)
+      @try_move(id, place_of(next), walls)
+    }
+    :chute(ride) => {
+      @beans[id].quench()
+      @try_move(id, ride.next(), walls)
+    }
+    :tray => {}
+  }
+}
+
+fn place_of(body: Body) -> Place {
+  if body.y < 0 {
+    return :chute(Ride { leg: :flue, x: body.x, steps_left: Leg.flue.steps })
+  }
+
+  if body.row() < board.rows { return :chamber(body) }
+  :chute(Ride { leg: :funnel, x: body.x, steps_left: Leg.funnel.steps })
+}
+
+fn Ride.next(self) -> Place {
+  if @steps_left > 0 { return :chute(Ride { ..self, steps_left: @steps_left - 1 }) }
+  if @leg == :feed { :chamber(Body { x: @x, y: 0, down: 450 }) } else { :tray }
+}
+
+// The only way that a bean changes place. It stays where it is if its new cell isn't free.
+fn Batch.try_move(edit self, id: BeanId, place: Place, walls: Field<Bool>) {
+  from = @places[id].cell()
+  if place is :chamber(body) {
+    to = body.cell() else return
+    if from != to and (walls[to] or @occupants[to] is not none) { return }
+  }
+
+  if from is some(cell) { @occupants[cell] = none }
+  if place.cell() is some(cell) { @occupants[cell] = id }
+  @places[id] = place
+}
+
+fn Batch.around(self, body: Body, walls: Field<Bool>) -> Around {
+  (column, row) = (body.column(), body.row())
+  var cells = [Neighbor.gap; 9]
+  for k in 0..9 {
+    cells[k] = @neighbor(column + k % 3 - 1, row + k / 3 - 1, walls)
+  }
+
+  Around { cells }
+}
+
+// The board has solid sides, and is open at the top and the bottom.
+fn Batch.neighbor(self, column: Int, row: Int, walls: Field<Bool>) -> Neighbor {
+  if not (0 <= column < board.columns) { return :wall }
+  cell = board.find_cell(column, row) else return :gap
+  if walls[cell] { :wall } else if @occupants[cell] is none { :gap } else { :bean }
+}
+
+// ## Counting
+
+pub data Census { chamber: Int, chute: Int, tray: Int }
+
+pub fn Batch.census(self) -> Census {
+  claim result.chamber + result.chute + result.tray == size
+
+  var chamber = 0, chute = 0, tray = 0
+  for id, place in @places {
+    invariant chamber + chute + tray == id
+
+    match place {
+      :chamber(_) => chamber += 1
+      :chute(_) => chute += 1
+      :tray => tray += 1
+    }
+  }
+
+  Census { chamber, chute, tray }
+}
+
+// The beans on the tray, from the palest to the most burnt.
+pub fn Batch.tray(self) -> List<BeanId> {
+  claim every id: BeanId { result.has(id) == (@places[id] == :tray) }
+  claim result.size == @places.count(place => place == :tray)
+  claim every k in 1..result.size { @beans[result[k - 1]].color <= @beans[result[k]].color }
+
+  var ids = List<BeanId>()
+  for id, place in @places {
+    if place == :tray { ids.push(id) }
+  }
+
+  ids.sort_by(id => @beans[id].color)
+  ids
+}
