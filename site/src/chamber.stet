@@ -1,0 +1,75 @@
+// What the player designs: the chamber's walls and its jets.
+import vectors { Vec2, vec2 }
+import ./board { Field }
+
+pub type Point = Vec2<F64>
+
+// Nothing can be built in the top rows, so the feed and the flue always have room.
+pub const first_row = 6
+
+pub const most_jets = 4
+pub const jet_half_width = 2
+pub const jet_height = 2
+pub type JetColumn = Int where jet_half_width <= it < board.columns - jet_half_width
+pub type JetRow = Int where first_row <= it <= board.rows - jet_height
+
+// In degrees from straight up, toward the right.
+pub const widest_aim = 50
+pub type Aim = Int where -widest_aim <= it <= widest_aim
+pub type Percent = Int where 0 <= it <= 100
+
+// A jet is a solid block that blows from its top. `column` and `row` are the middle of its top row,
+// and `strength` is how far its valve is open.
+pub data Jet { column: JetColumn, row: JetRow, aim: Aim = 0, strength: Percent = 100 }
+
+// The jet whose mouth is as near to this point as a jet's can be.
+pub fn Jet.moved_to(self, mouth: Point) -> Jet {
+  Jet {
+    ..self,
+    column: mouth.x.floor().to_int_clamped(jet_half_width, board.columns - jet_half_width - 1),
+    row: mouth.y.round().to_int_clamped(first_row, board.rows - jet_height),
+  }
+}
+
+pub fn Jet.mouth(self) -> Point { vec2(F64(@column) + 0.5, F64(@row)) }
+
+pub fn Jet.direction(self) -> Point {
+  angle = F64(@aim).to_radians()
+  vec2(angle.sin(), -angle.cos())
+}
+
+pub type Jets = List<Jet> where it.size <= most_jets
+
+pub data Chamber { walls: Field<Bool> = List.filled(board.cell_count, false), jets: Jets = [] }
+
+// Builds or clears the cells whose middles are within `radius` of a line.
+pub fn Chamber.paint(edit self, from: Point, to: Point, radius: F64, is_wall: Bool) {
+  for row in first_row..board.rows {
+    for column in 0..board.columns {
+      middle = vec2(F64(column) + 0.5, F64(row) + 0.5)
+      if distance_to_line(middle, from, to) <= radius {
+        @walls[board.cell_at(column, row)] = is_wall
+      }
+    }
+  }
+}
+
+fn distance_to_line(point: Point, from: Point, to: Point) -> F64 {
+  span = to - from
+  along = (point - from).dot(span) / max(span.length_squared(), 1e-9)
+  (point - from.mix(to, along.clamp(0.0, 1.0))).length()
+}
+
+// The cells that neither beans nor air can enter.
+pub fn Chamber.solids(self) -> Field<Bool> {
+  var solids = @walls
+  for jet in @jets {
+    for row in jet.row..jet.row + jet_height {
+      for column in jet.column - jet_half_width..=jet.column + jet_half_width {
+        solids[board.cell_at(column, row)] = true
+      }
+    }
+  }
+
+  solids
+}
