@@ -1,0 +1,189 @@
+// The air. It's a fluid that can't be squeezed, so what the jets blow in has to find a way out,
+// around the walls and between the beans.
+import vectors { vec2 }
+import ./bean { Gust }
+import ./board { Cell, Field }
+import ./chamber { Jet, Point }
+
+// The grids have a border of one cell around the board. It's solid at the sides, and open to the
+// room above and below.
+const width = board.columns + 2
+const height = board.rows + 2
+const room_celsius = F64(bean.room_temperature / bean.degree)
+
+// How much a face between two cells slows the air, by how many of those cells hold beans.
+const resistance = [0.0, 0.03, 0.16]
+
+// The gaps in a packed bed are narrow, so the air in them is this much faster for each neighbor.
+const squeeze = 0.45
+
+// The heat that it takes to warm one cell of air by a degree, in the beans' units.
+const heat_capacity = 16_000.0
+const pressure_rounds = 12
+
+pub type Filling = nothing | bean | solid
+
+// What a jet blows. Its speed is in cells for each step.
+pub data Blast { jet: Jet, speed: F64, celsius: F64 }
+
+// `across` is the speed through each cell's left face, and `down` is the speed through its top. The
+// two `ease` grids say how freely air passes those faces, from 0.0 to 1.0.
+pub type Air {
+  filling: List<Filling> = List.filled(width * height, Filling.nothing),
+  across: List<F64> = grid_of(0.0),
+  down: List<F64> = grid_of(0.0),
+  ease_across: List<F64> = grid_of(0.0),
+  ease_down: List<F64> = grid_of(0.0),
+  pressure: List<F64> = grid_of(0.0),
+  celsius: List<F64> = grid_of(room_celsius),
+}
+
+pub fn Air.new() -> Air { Air {} }
+
+fn grid_of(value: F64) -> List<F64> { List.filled(width * height, value) }
+
+fn index(column: Int, row: Int) -> Int { (row + 1) * width + column + 1 }
+
+fn index_of(cell: Cell) -> Int { index(cell % board.columns, cell / board.columns) }
+
+pub fn Air.step(edit self, filling: Field<Filling>, blasts: [Blast]) {
+  @fill(filling)
+  @carry()
+  for blast in blasts { @blow(blast) }
+  @find_pressure()
+  @apply_pressure()
+}
+
+fn Air.fill(edit self, filling: Field<Filling>) {
+  for cell, what in filling { @filling[index_of(cell)] = what }
+  for row in 0..=board.rows {
+    for column in 0..board.columns {
+      k = index(column, row)
+      if column > 0 and row < board.rows { @ease_across[k] = ease(@filling[k - 1], @filling[k]) }
+      @ease_down[k] = ease(@filling[k - width], @filling[k])
+    }
+  }
+}
+
+fn ease(one: Filling, other: Filling) -> F64 {
+  if one == :solid or other == :solid { return 0.0 }
+  beans = (if one == :bean { 1 } else { 0 }) + (if other == :bean { 1 } else { 0 })
+  1.0 / (1.0 + resistance[beans])
+}
+
+// ## Flowing
+
+// The air carries its own speed and heat along, so each place takes those of the place upwind.
+fn Air.carry(edit self) {
+  var across = grid_of(0.0), down = grid_of(0.0), celsius = grid_of(room_celsius)
+  for row in 0..=board.rows {
+    for column in 0..board.columns {
+      k = index(column, row)
+      if row == board.rows {
+        down[k] = @down[k] * @ease_down[k] * 0.9
+        continue
+      }
+
+      x = F64(column + 1) - (@across[k] + @across[k + 1]) / 2.0
+      y = F64(row + 1) - (@down[k] + @down[k + width]) / 2.0
+      across[k] = sample(@across, x, y) * @ease_across[k] * 0.996
+      down[k] = sample(@down, x, y) * @ease_down[k] * 0.996
+      celsius[k] = if @filling[k] == :solid { @soaked(k) } else { cooled(sample(@celsius, x, y)) }
+    }
+  }
+
+  (@across, @down, @celsius) = (across, down, celsius)
+}
+
+// A wall slowly takes on the temperature around it.
+fn Air.soaked(self, k: Int) -> F64 {
+  around = @celsius[k - 1] + @celsius[k + 1] + @celsius[k - width] + @celsius[k + width]
+  cooled(@celsius[k] + (around / 4.0 - @celsius[k]) * 0.2)
+}
+
+fn cooled(celsius: F64) -> F64 { celsius + (room_celsius - celsius) * 0.0004 }
+
+// Blends the four values around a point of a grid.
+fn sample(grid: [F64], x: F64, y: F64) -> F64 {
+  (column, row) = (x.to_int_clamped(0, width - 2), y.to_int_clamped(0, height - 2))
+  (right, lower) = ((x - F64(column)).clamp(0.0, 1.0), (y - F64(row)).clamp(0.0, 1.0))
+  k = row * width + column
+  top = grid[k] + (grid[k + 1] - grid[k]) * right
+  bottom = grid[k + width] + (grid[k + width + 1] - grid[k + width]) * right
+  top + (bottom - top) * lower
+}
+
+fn Air.blow(edit self, blast: Blast) {
+  (jet, velocity) = (blast.jet, blast.jet.direction() * blast.speed)
+  for column in jet.column - chamber.jet_half_width..=jet.column + chamber.jet_half_width {
+    (mouth, above) = (index(column, jet.row), index(column, jet.row - 1))
+    if @filling[above] == :solid or blast.speed == 0.0 { continue }
+    @down[mouth] = velocity.y
+    @down[above] = velocity.y * @ease_down[above]
+    @across[above] = velocity.x * @ease_across[above]
+    @across[above + 1] = velocity.x * @ease_across[above + 1]
+    (@celsius[mouth], @celsius[above]) = (blast.celsius, blast.celsius)
+  }
+}
+
+// Finds the pressure at which as much air leaves each cell as enters it. A few rounds are enough,
+// since they start from the last step's answer.
+fn Air.find_pressure(edit self) {
+  var inflow = grid_of(0.0), share = grid_of(0.0)
+  for k in width..width * (height - 1) {
+    openness = @ease_across[k] + @ease_across[k + 1] + @ease_down[k] + @ease_down[k + width]
+    inflow[k] = @across[k] - @across[k + 1] + @down[k] - @down[k + width]
+
+    // A slight leak keeps the pressure finite in a sealed chamber.
+    if openness > 0.0 { share[k] = 1.0 / (openness + 0.0005) } else { @pressure[k] = 0.0 }
+  }
+
+  for _ in 0..pressure_rounds {
+    relax(edit @pressure, @ease_across, @ease_down, inflow, share)
+  }
+}
+
+fn relax(edit pressure: [F64], ease_across: [F64], ease_down: [F64], inflow: [F64], share: [F64]) {
+  for k in width..width * (height - 1) {
+    sideways = ease_across[k] * pressure[k - 1] + ease_across[k + 1] * pressure[k + 1]
+    upright = ease_down[k] * pressure[k - width] + ease_down[k + width] * pressure[k + width]
+
+    // Overshooting gets to the answer in far fewer rounds.
+    pressure[k] += 1.8 * ((sideways + upright + inflow[k]) * share[k] - pressure[k])
+  }
+}
+
+fn Air.apply_pressure(edit self) {
+  for k in width..width * height {
+    @across[k] += @ease_across[k] * (@pressure[k - 1] - @pressure[k])
+    @down[k] += @ease_down[k] * (@pressure[k - width] - @pressure[k])
+  }
+}
+
+// ## Meeting the beans
+
+// In cells for each step, with y running down.
+pub fn Air.velocity(self, cell: Cell) -> Point {
+  k = index_of(cell)
+  if @filling[k] == :solid { return vec2(0.0, 0.0) }
+  vec2(@across[k] + @across[k + 1], @down[k] + @down[k + width]) / 2.0
+}
+
+pub fn Air.temperature(self, cell: Cell) -> F64 { @celsius[index_of(cell)] }
+
+// The air that's passing a bean in this cell.
+pub fn Air.gust(self, cell: Cell) -> Gust {
+  k = index_of(cell)
+  crowd = [k - 1, k + 1, k - width, k + width].count(near => @filling[near] == :bean)
+  velocity = @velocity(cell) * (1000.0 * (1.0 + squeeze * F64(crowd)))
+  Gust {
+    across: velocity.x.to_int_clamped(-bean.top_air_speed, bean.top_air_speed),
+    up: (-velocity.y).to_int_clamped(-bean.top_air_speed, bean.top_air_speed),
+    temperature: (@celsius[k] * F64(bean.degree)).to_int_clamped(0, 400 * bean.degree),
+  }
+}
+
+// Takes the heat that a bean has absorbed out of the air in its cell.
+pub fn Air.give_heat(edit self, cell: Cell, heat: Int) {
+  @celsius[index_of(cell)] -= F64(heat) / heat_capacity
+}

@@ -1,0 +1,68 @@
+const straight_up = Blast { jet: Jet { column: 30, row: 50 }, speed: 1.0, celsius: 250.0 }
+
+// The air after two seconds over a solid floor.
+fn blown(blast: Blast, what_is_at: fn(Int, Int) -> Filling) -> Air {
+  filling = List.filled_by(board.cell_count, cell => {
+    (column, row) = (cell % board.columns, cell / board.columns)
+    if row >= 50 { Filling.solid } else { what_is_at(column, row) }
+  })
+
+  var air = Air.new()
+  for _ in 0..120 { air.step(filling, [blast]) }
+  air
+}
+
+fn updraft(air: Air, row: Int, from: Int = 0, to: Int = board.columns) -> F64 {
+  var total = 0.0
+  for column in from..to { total -= air.velocity(board.cell_at(column, row)).y }
+  total
+}
+
+test "the air that a jet blows in passes through every row above it" {
+  air = blown(straight_up, (_, _) => :nothing)
+  for row in [45, 30, 15] { expect 4.5 < updraft(air, row) < 5.5 }
+}
+
+test "a jet carries its heat upward, and leaves the corners cool" {
+  air = blown(straight_up, (_, _) => :nothing)
+  expect air.temperature(board.cell_at(30, 35)) > 200.0
+  expect air.temperature(board.cell_at(2, 48)) < 40.0
+}
+
+test "a jet that's aimed to the right blows to the right" {
+  air = blown(
+    Blast { ..straight_up, jet: Jet { column: 30, row: 50, aim: 35 } },
+    (_, _) => :nothing,
+  )
+  expect updraft(air, 40, from: 33, to: 45) > 4.0
+  expect updraft(air, 40, from: 16, to: 28) < 1.0
+}
+
+test "air goes around a wall" {
+  air = blown(straight_up, (column, row) => if row == 40 and column < 45 {
+    :solid
+  } else {
+    :nothing
+  })
+
+  expect updraft(air, 40, to: 45) == 0.0
+  expect 4.5 < updraft(air, 40, from: 45) < 5.5
+}
+
+test "air threads through a bed of beans, and prefers a channel" {
+  air = blown(straight_up, (column, row) => if row > 30 and column / 3 != 7 {
+    :bean
+  } else {
+    :nothing
+  })
+
+  (through_channel, through_beans) =
+    (updraft(air, 35, from: 21, to: 24), updraft(air, 35, from: 37, to: 40))
+  expect through_channel > 2.0 * through_beans > 0.1
+}
+
+test "the air in a sealed chamber doesn't run away" {
+  air = blown(straight_up, (_, row) => if row == 44 { :solid } else { :nothing })
+  expect every cell in 0..board.cell_count { air.velocity(cell).length() < 2.0 }
+  expect updraft(air, 30) == 0.0
+}
