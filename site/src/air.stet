@@ -11,11 +11,18 @@ const width = board.columns + 2
 const height = board.rows + 2
 const room_celsius = F64(bean.room_temperature / bean.degree)
 
-// How much a face between two cells slows the air, by how many of those cells hold beans.
-const resistance = [0.0, 0.03, 0.16]
+// How much the face between two cells slows the air, by how many of those cells hold beans. Beans
+// hinder it far more sideways than upward. Without that, a jet would fan out through the bed and
+// never break the surface.
+const upright_resistance = [0.0, 0.01, 0.04]
+
+const sideways_resistance = [0.0, 0.1, 0.5]
+
+// The share of their difference in speed that neighboring columns of open air trade in a step.
+const mixing = 0.1
 
 // The gaps in a packed bed are narrow, so the air in them is this much faster for each neighbor.
-const squeeze = 0.45
+const squeeze = 0.15
 
 // The heat that it takes to warm one cell of air by a degree, in the beans' units.
 const heat_capacity = 16_000.0
@@ -49,6 +56,7 @@ fn index_of(cell: Cell) -> Int { index(cell % board.columns, cell / board.column
 pub fn Air.step(edit self, filling: Field<Filling>, blasts: [Blast]) {
   @fill(filling)
   @carry()
+  @mix()
   for blast in blasts { @blow(blast) }
   @find_pressure()
   @apply_pressure()
@@ -59,16 +67,19 @@ fn Air.fill(edit self, filling: Field<Filling>) {
   for row in 0..=board.rows {
     for column in 0..board.columns {
       k = index(column, row)
-      if column > 0 and row < board.rows { @ease_across[k] = ease(@filling[k - 1], @filling[k]) }
-      @ease_down[k] = ease(@filling[k - width], @filling[k])
+      if column > 0 and row < board.rows {
+        @ease_across[k] = ease(@filling[k - 1], @filling[k], sideways_resistance)
+      }
+
+      @ease_down[k] = ease(@filling[k - width], @filling[k], upright_resistance)
     }
   }
 }
 
-fn ease(one: Filling, other: Filling) -> F64 {
+fn ease(one: Filling, other: Filling, by_beans: [F64]) -> F64 {
   if one == :solid or other == :solid { return 0.0 }
   beans = (if one == :bean { 1 } else { 0 }) + (if other == :bean { 1 } else { 0 })
-  1.0 / (1.0 + resistance[beans])
+  1.0 / (1.0 + by_beans[beans])
 }
 
 // ## Flowing
@@ -93,6 +104,17 @@ fn Air.carry(edit self) {
   }
 
   (@across, @down, @celsius) = (across, down, celsius)
+}
+
+// Open air is turbulent, so a jet drags its surroundings along, and widens and slows as it climbs.
+fn Air.mix(edit self) {
+  for k in width + 1..width * (height - 1) {
+    if @ease_across[k] == 1.0 and @ease_down[k - 1] > 0.0 and @ease_down[k] > 0.0 {
+      shared = (@down[k] - @down[k - 1]) * mixing
+      @down[k - 1] += shared
+      @down[k] -= shared
+    }
+  }
 }
 
 // A wall slowly takes on the temperature around it.

@@ -50,15 +50,14 @@ test "air goes around a wall" {
 }
 
 test "air threads through a bed of beans, and prefers a channel" {
-  air = blown(straight_up, (column, row) => if row > 30 and column / 3 != 7 {
-    :bean
-  } else {
-    :nothing
-  })
+  packed = blown(straight_up, (_, row) => if row > 30 { :bean } else { :nothing })
+  expect 4.5 < updraft(packed, 35) < 5.5
 
-  (through_channel, through_beans) =
-    (updraft(air, 35, from: 21, to: 24), updraft(air, 35, from: 37, to: 40))
-  expect through_channel > 2.0 * through_beans > 0.1
+  channeled =
+    blown(straight_up, (column, row) => if row > 30 and column / 3 != 7 { :bean } else { :nothing })
+  expect updraft(channeled, 35, from: 21, to: 24)
+    > 1.5 * updraft(packed, 35, from: 21, to: 24)
+    > 0.0
 }
 
 test "the air in a sealed chamber doesn't run away" {

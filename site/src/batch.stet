@@ -5,7 +5,7 @@ import ./board { Cell, Field }
 import ./dice { Dice }
 import ./motion { Around, Body, Neighbor }
 
-pub const size = 540
+pub const size = 480
 pub type BeanId = Int where 0 <= it < size
 
 // The chute has three legs. The feed pours a new batch in from above, the flue catches beans that

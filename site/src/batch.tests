@@ -8,7 +8,7 @@ fn run(edit batch: Batch, seconds: Int, walls: Field<Bool>, gust: Gust) {
 
 fn heaped() -> Batch {
   var batch = Batch.new(1)
-  run(edit batch, 8, floor, Gust {})
+  run(edit batch, 14, floor, Gust {})
   batch
 }
 
@@ -17,8 +17,8 @@ test "a new batch pours from the chute into a heap on the floor" {
   batch = heaped()
   expect batch.census() == Census { chamber: size, chute: 0, tray: 0 }
 
-  // A heap of 540 with sides at 45 degrees is 24 rows high at most.
-  expect batch.places.all(place => place is :chamber(body) and 16 <= body.row() < 40)
+  // Once it has settled, a heap of 480 with sides at 45 degrees is 23 rows high at most.
+  expect batch.places.all(place => place is :chamber(body) and 17 <= body.row() < 40)
 }
 
 test "without a floor, every bean falls through to the tray" {

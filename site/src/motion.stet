@@ -65,7 +65,7 @@ fn sideways_speed(body: Body, bean: Bean, gust: Gust, edit dice: Dice) -> Speed 
   slip = gust.across - body.across
   wind = min(slip.abs() + (gust.up + body.down).abs(), 1500)
   pull = gravity * slip * wind * bean.girth() / 100 / bean.weight()
-  tumble = (dice.roll(201) - 100) * gust.up.clamp(0, 600) / 1500
+  tumble = (dice.roll(201) - 100) * (100 + gust.up.clamp(0, 500)) / 1200
   (body.across + pull + tumble).clamp(-top_speed, top_speed)
 }
 
@@ -78,8 +78,8 @@ fn Body.slip(edit self, around: Around, edit dice: Dice) -> Bool {
   way = if @down < 0 { -1 } else { 1 }
   chance = match around.at(0, way) {
     :gap => return false
-    :bean => 22
-    :wall => 60
+    :bean => 9
+    :wall => 90
   }
 
   first_side = dice.side()

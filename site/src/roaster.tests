@@ -1,0 +1,61 @@
+fn run(edit roaster: Roaster, setup: Setup, seconds: Int) {
+  for _ in 0..seconds * steps_a_second {
+    if roaster.phase != :done { roaster.step(setup) }
+  }
+}
+
+fn roast(setup: Setup, seconds: Int) -> Roaster {
+  var roaster = Roaster.new(1)
+  run(edit roaster, setup, seconds)
+  roaster
+}
+
+fn count(roaster: Roaster, grade: Grade) -> Int {
+  roaster.batch.beans.count(bean => Grade.of(bean.color) == grade)
+}
+
+test "the ready-made chambers circulate a batch, and drop it at a medium roast" {
+  set_time_limit(2m)
+  roaster = roast(Setup.of(each(Design.fountain, Design.twins)), 90)
+  expect roaster.phase == :done
+  expect count(roaster, :medium) > batch.size / 2
+  expect count(roaster, :burnt) < batch.size / 50
+}
+
+test "a blower that holds raw beans in blows them out once they've dried" {
+  set_time_limit(2m)
+  setup = Setup { ..Setup.of(:fountain), blower: 85, goal: none }
+  var roaster = roast(setup, 25)
+  expect roaster.batch.census().chamber == batch.size
+  run(edit roaster, setup, 45)
+  expect roaster.batch.census().tray > batch.size / 2
+}
+
+test "too little air scorches the beans on the jet, and leaves others raw" {
+  set_time_limit(2m)
+  roaster = roast(Setup { ..Setup.of(:fountain), blower: 30 }, 50)
+  expect count(roaster, :burnt) > 20
+  expect roaster.batch.beans.count(bean => bean.color == 0) > 20
+}
+
+test "the air gives up its heat as it passes through the bed" {
+  setup = Setup { ..Setup.of(:fountain), blower: 40 }
+  air = roast(setup, 10).air
+  expect air.temperature(board.cell_at(30, 48)) > 240.0
+  expect air.temperature(board.cell_at(30, 20)) < 150.0
+}
+
+test "with the blower off, nothing stirs or warms" {
+  roaster = roast(Setup { ..Setup.of(:fountain), blower: 0 }, 8)
+  expect roaster.batch.beans.all(bean => bean.temperature == 20_000)
+  expect roaster.batch.places.all(place => place is :chamber(body) and body.down >= 0)
+}
+
+test "a drop empties even a chamber that's been filled in solid" {
+  var setup = Setup.of(:bucket), roaster = roast(setup, 5)
+  setup.chamber.walls = List.filled(board.cell_count, true)
+  run(edit roaster, setup, 1)
+  roaster.drop_batch()
+  run(edit roaster, setup, 8)
+  expect roaster.phase == :done
+}
