@@ -1,6 +1,6 @@
 // What the player designs: the chamber's walls and its jets.
 import vectors { Vec2, vec2 }
-import ./board { Field }
+import ./board { Cell, Field }
 
 pub type Point = Vec2<F64>
 
@@ -40,18 +40,29 @@ pub fn Jet.direction(self) -> Point {
 
 pub type Jets = List<Jet> where it.size <= most_jets
 
-pub data Chamber { walls: Field<Bool> = List.filled(board.cell_count, false), jets: Jets = [] }
+// `depths` says how far the middle of each cell is inside a wall, and is negative outside one. That
+// keeps the outline of a stroke, so it can be drawn smoothly.
+pub data Chamber { depths: Field<F64> = List.filled(board.cell_count, -2.0), jets: Jets = [] }
 
-// Builds or clears the cells whose middles are within `radius` of a line.
-pub fn Chamber.paint(edit self, from: Point, to: Point, radius: F64, is_wall: Bool) {
-  for row in first_row..board.rows {
-    for column in 0..board.columns {
-      middle = vec2(F64(column) + 0.5, F64(row) + 0.5)
-      if distance_to_line(middle, from, to) <= radius {
-        @walls[board.cell_at(column, row)] = is_wall
-      }
-    }
+pub const wall_radius = 1.2
+
+// Builds a wall along a line.
+pub fn Chamber.draw(edit self, from: Point, to: Point) {
+  for cell in first_row * board.columns..board.cell_count {
+    @depths[cell] = max(@depths[cell], wall_radius - distance_to_line(middle_of(cell), from, to))
   }
+}
+
+pub const eraser_radius = 1.8
+
+pub fn Chamber.erase(edit self, from: Point, to: Point) {
+  for cell, edit depth in @depths {
+    depth = min(depth, distance_to_line(middle_of(cell), from, to) - eraser_radius)
+  }
+}
+
+fn middle_of(cell: Cell) -> Point {
+  vec2(F64(cell % board.columns) + 0.5, F64(cell / board.columns) + 0.5)
 }
 
 fn distance_to_line(point: Point, from: Point, to: Point) -> F64 {
@@ -62,7 +73,7 @@ fn distance_to_line(point: Point, from: Point, to: Point) -> F64 {
 
 // The cells that neither beans nor air can enter.
 pub fn Chamber.solids(self) -> Field<Bool> {
-  var solids = @walls
+  var solids: Field<Bool> = @depths.map(depth => depth > 0.0)
   for jet in @jets {
     for row in jet.row..jet.row + jet_height {
       for column in jet.column - jet_half_width..=jet.column + jet_half_width {

@@ -4,22 +4,22 @@ fn is_wall(chamber: Chamber, column: Int, row: Int) -> Bool {
 
 test "a stroke builds an unbroken wall, and erasing opens it" {
   var chamber = Chamber {}
-  chamber.paint(vec2(10.0, 20.0), vec2(30.0, 20.0), 1.0, true)
+  chamber.draw(vec2(10.0, 20.0), vec2(30.0, 20.0))
   expect every column in 10..30 {
     is_wall(chamber, column, 19) and is_wall(chamber, column, 20)
   }
 
-  expect chamber.walls.count(wall => wall) == 44
+  expect chamber.solids().count(wall => wall) == 44
 
-  chamber.paint(vec2(20.0, 20.0), vec2(20.0, 20.0), 1.0, false)
+  chamber.erase(vec2(20.0, 20.0), vec2(20.0, 20.0))
   expect not is_wall(chamber, 20, 20) and is_wall(chamber, 22, 20)
 }
 
 test "nothing is built in the top rows, or off the board" {
   var chamber = Chamber {}
-  chamber.paint(vec2(5.0, -40.0), vec2(5.0, 400.0), 1.0, true)
+  chamber.draw(vec2(5.0, -40.0), vec2(5.0, 400.0))
   expect not is_wall(chamber, 5, first_row - 1)
-  expect chamber.walls.count(wall => wall) == 2 * (board.rows - first_row)
+  expect chamber.solids().count(wall => wall) == 2 * (board.rows - first_row)
 }
 
 test "a jet stays on the board wherever it's dragged" (x: F64, y: F64) {

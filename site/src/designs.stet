@@ -13,12 +13,12 @@ type Line = List<(F64, F64)>
 pub fn Design.chamber(self) -> Chamber {
   match self {
     :fountain => build(
-      mirrored([(13.0, 11.0), (11.0, 18.0), (11.0, 27.0), (27.6, 51.0), (30.0, 51.0)]),
+      mirrored([(13.0, 11.0), (11.0, 18.0), (11.0, 27.0), (27.4, 51.0), (30.0, 51.0)]),
       [Jet { column: 30, row: 50 }],
     )
 
     :twins => build(
-      mirrored([(11.0, 13.0), (8.0, 20.0), (8.0, 33.0), (18.6, 51.0), (24.4, 51.0), (30.5, 41.0)]),
+      mirrored([(11.0, 13.0), (8.0, 20.0), (8.0, 33.0), (18.4, 51.0), (24.6, 51.0), (30.5, 41.0)]),
       [Jet { column: 21, row: 50, aim: 4 }, Jet { column: 39, row: 50, aim: -4 }],
     )
 
@@ -35,7 +35,7 @@ fn build(lines: [Line], take jets: chamber.Jets) -> Chamber {
   var built = Chamber { jets }
   for line in lines {
     for k in 1..line.size {
-      built.paint(vec2(line[k - 1].0, line[k - 1].1), vec2(line[k].0, line[k].1), 1.05, true)
+      built.draw(vec2(line[k - 1].0, line[k - 1].1), vec2(line[k].0, line[k].1))
     }
   }
 

@@ -53,7 +53,7 @@ test "with the blower off, nothing stirs or warms" {
 
 test "a drop empties even a chamber that's been filled in solid" {
   var setup = Setup.of(:bucket), roaster = roast(setup, 5)
-  setup.chamber.walls = List.filled(board.cell_count, true)
+  setup.chamber.depths = List.filled(board.cell_count, 1.0)
   run(edit roaster, setup, 1)
   roaster.drop_batch()
   run(edit roaster, setup, 8)
