@@ -1,0 +1,20 @@
+import test_tabs { css, wait }
+import ./looking {
+  color_at, count_along, develop, is_copper, is_enamel, is_linen, is_raw_bean, open_roaster,
+}
+
+with test_tabs
+
+test "raw beans pour along the duct and into the machine, above an empty tray" {
+  set_time_limit(2m)
+  tab = open_roaster()
+  wait(1s)
+  develop(tab)
+  expect count_along(tab, (2.0, -3.2), (14.0, -3.2), is_raw_bean) >= 6
+
+  wait(1500ms)
+  develop(tab)
+  expect count_along(tab, (27.0, 45.0), (33.0, 45.0), is_raw_bean) >= 6
+  expect is_enamel(color_at(tab, 4.0, 44.0)) and is_copper(color_at(tab, -0.65, 27.0))
+  expect count_along(tab, (0.0, 66.0), (62.0, 66.0), is_linen) == 12
+}

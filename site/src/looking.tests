@@ -1,0 +1,49 @@
+// Helpers for the tests that look at the picture. Places are in the board's cells.
+import test_tabs { BrowserTab, TestColor, css, open_blank_tab, wait }
+
+// Drawing is slow without a real GPU, so it's only turned on by `develop`.
+pub fn open_roaster() -> BrowserTab {
+  set_up = open_blank_tab()
+  set_up.add_gpu()
+  set_up.resize(1100, 640)
+  set_up.visit("/")
+  set_up.set_gpu_drawing(false)
+  set_up.set_frame_rate(15)
+  set_up
+}
+
+// Lets two frames be drawn.
+pub fn develop(tab: BrowserTab) {
+  tab.set_gpu_drawing(true)
+  wait(140ms)
+  tab.set_gpu_drawing(false)
+}
+
+// This is worked out apart from the page's own camera, so that a mistake in that one shows.
+fn pixel_of(tab: BrowserTab, x: F64, y: F64) -> (F64, F64) {
+  canvas = tab.bounding_box(css("canvas"))
+  scale = min(canvas.width / 73.0, canvas.height / 82.0)
+  (canvas.width / 2.0 + (x - 31.0) * scale, canvas.height / 2.0 + (y - 34.5) * scale)
+}
+
+pub fn color_at(tab: BrowserTab, x: F64, y: F64) -> TestColor {
+  (across, down) = pixel_of(tab, x, y)
+  tab.color_at(css("canvas"), across, down)
+}
+
+// How many of twelve points, spread along a line, have a color that passes the test.
+pub fn count_along(
+  tab: BrowserTab,
+  from: (F64, F64),
+  to: (F64, F64),
+  passes: fn(TestColor) -> Bool,
+) -> Int {
+  List
+    .filled_by(12, k => F64(k) / 11.0)
+    .count(t => passes(color_at(tab, from.0 + (to.0 - from.0) * t, from.1 + (to.1 - from.1) * t)))
+}
+
+pub fn is_raw_bean(color: TestColor) -> Bool { color.g >= color.r and color.r > color.b + 12 }
+pub fn is_enamel(color: TestColor) -> Bool { color.b > color.r + 15 and color.b < 110 }
+pub fn is_linen(color: TestColor) -> Bool { color.r > color.g > color.b > 140 }
+pub fn is_copper(color: TestColor) -> Bool { color.r > color.g + 25 and color.g > color.b }
