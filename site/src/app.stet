@@ -42,7 +42,7 @@ task play {
     }
 
     graphics.resize_to_display(canvas)
-    picture.draw(@world, canvas)
+    picture.draw(@world, @setup, canvas)
   }
 }
 

@@ -1,6 +1,7 @@
 import test_tabs { css, wait }
 import ./looking {
-  color_at, count_along, develop, is_copper, is_enamel, is_linen, is_raw_bean, open_roaster,
+  color_at, count_along, develop, is_copper, is_enamel, is_linen, is_raw_bean, is_steel,
+  open_roaster,
 }
 
 with test_tabs
@@ -17,4 +18,17 @@ test "raw beans pour along the duct and into the machine, above an empty tray" {
   expect count_along(tab, (27.0, 45.0), (33.0, 45.0), is_raw_bean) >= 6
   expect is_enamel(color_at(tab, 4.0, 44.0)) and is_copper(color_at(tab, -0.65, 27.0))
   expect count_along(tab, (0.0, 66.0), (62.0, 66.0), is_linen) == 12
+}
+
+test "the chamber's walls are drawn where the beans meet them, and its jet lights up" {
+  set_time_limit(2m)
+  tab = open_roaster()
+  develop(tab)
+  expect is_steel(color_at(tab, 11.0, 22.0)) and is_steel(color_at(tab, 50.0, 22.0))
+  expect is_steel(color_at(tab, 19.2, 39.0)) and is_enamel(color_at(tab, 14.0, 42.0))
+  expect color_at(tab, 30.5, 50.6).r < 70
+
+  wait(4s)
+  develop(tab)
+  expect color_at(tab, 30.5, 50.6).r > 220
 }

@@ -3,7 +3,13 @@
 import ./figures { Figure }
 import ./roaster { Roaster, Setup }
 
-pub type World { pub readonly roaster: Roaster, pub readonly figures: List<Figure> }
+// `solidity` is how much of the chamber shows. It fades while the batch is dropped through it.
+pub type World {
+  pub readonly roaster: Roaster,
+  pub readonly figures: List<Figure>,
+  pub readonly solidity: F32 = 1.0,
+  pub readonly steps: Int = 0,
+}
 
 pub fn World.new(seed: u32) -> World {
   roaster = Roaster.new(seed)
@@ -13,4 +19,6 @@ pub fn World.new(seed: u32) -> World {
 pub fn World.step(edit self, setup: Setup) {
   @roaster.step(setup)
   figures.follow(edit @figures, @roaster.batch)
+  @solidity += ((if @roaster.phase == :dropping { 0.12 } else { 1.0 }) - @solidity) * 0.12
+  @steps += 1
 }

@@ -2,29 +2,54 @@
 import browser
 import gpu
 import graphics as g
-import shading { black }
-import ../layout
+import shading { Quad, black }
+import ../layout { board_size }
+import ../roaster { Setup }
 import ../world { World }
 import ./beans { Sprite }
+import ./chamber { Nozzle }
 import ./machine
 import ./shapes { Look }
 
-pub fn draw(world: World, canvas: HTMLCanvasElement) {
+pub fn draw(world: World, setup: Setup, canvas: HTMLCanvasElement) {
   frame = g.Frame.new(canvas)
   camera = layout.camera(F32(frame.width), F32(frame.height))
-  look = Look { pixel: camera.size.y / F32(frame.height), time: 0.0 }
+  look = Look { pixel: camera.size.y / F32(frame.height), time: F32(world.steps % 36_000) / 60.0 }
+  frame.render_to_screen(black, (edit pass) => {
+    pass.camera = camera
+    pass.fill(pixel => machine.color_at(pixel.position_2d(), look))
+    draw_chamber(edit pass, world, setup, look)
+    draw_beans(edit pass, world, look)
+  })
+}
+
+fn draw_chamber(edit pass: g.RenderPass, world: World, setup: Setup, look: Look) {
+  (walls, solidity) = (chamber.wall_grid(setup.chamber), world.solidity)
+  pass.draw_quads(
+    gpu.Buffer.of([Quad.rectangle(board_size / 2.0, board_size, 0.0)]),
+    :alpha,
+    whole_board => whole_board,
+    (pixel, _) => chamber.wall_color(walls, pixel.position_2d(), solidity, look),
+  )
+
+  fire = world.roaster.fan * F64(setup.celsius) / F64(roaster.hottest)
+  pass.draw_quads(
+    gpu.Buffer.of(setup.chamber.jets.map(jet => Nozzle.of(jet, fire * F64(jet.strength) / 100.0))),
+    :alpha,
+    nozzle => nozzle.quad(),
+    (pixel, nozzle) => nozzle.color_at(pixel.position_2d(), solidity, look),
+  )
+}
+
+fn draw_beans(edit pass: g.RenderPass, world: World, look: Look) {
   sprites = List.filled_by(
     world.figures.size,
     id => Sprite.of(world.roaster.batch.beans[id], world.figures[id]),
   )
-  frame.render_to_screen(black, (edit pass) => {
-    pass.camera = camera
-    pass.fill(pixel => machine.color_at(pixel.position_2d(), look))
-    pass.draw_quads(
-      gpu.Buffer.of(sprites),
-      :alpha,
-      sprite => sprite.quad(),
-      (pixel, sprite) => sprite.color_at(pixel, look),
-    )
-  })
+  pass.draw_quads(
+    gpu.Buffer.of(sprites),
+    :alpha,
+    sprite => sprite.quad(),
+    (pixel, sprite) => sprite.color_at(pixel, look),
+  )
 }

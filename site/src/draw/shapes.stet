@@ -28,3 +28,4 @@ pub fn metal(tint: Rgb, facing: F32) -> Rgb {
 
 pub const copper: Rgb = rgb(0.52, 0.19, 0.075)
 pub const brass: Rgb = rgb(0.6, 0.38, 0.11)
+pub const steel: Rgb = rgb(0.4, 0.44, 0.47)
