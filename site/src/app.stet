@@ -2,7 +2,7 @@
 import browser
 import gpu
 import graphics
-import ./draw/picture
+import ./draw/picture { Picture }
 import ./roaster { Setup }
 import ./world { World }
 
@@ -29,6 +29,7 @@ task find_gpu {
 task play {
   run while @has_gpu == true and @screen is some(canvas)
 
+  var shown = Picture()
   var last_frame = await Window.next_frame(), unspent = step_ms / 4.0
   loop {
     now = await Window.next_frame()
@@ -42,7 +43,7 @@ task play {
     }
 
     graphics.resize_to_display(canvas)
-    picture.draw(@world, @setup, canvas)
+    shown.draw(@world, @setup, canvas)
   }
 }
 

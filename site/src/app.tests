@@ -32,3 +32,20 @@ test "the chamber's walls are drawn where the beans meet them, and its jet light
   develop(tab)
   expect color_at(tab, 30.5, 50.6).r > 220
 }
+
+test "hot air glows over the jet, and threads of it leave by the top" {
+  set_time_limit(2m)
+  tab = open_roaster()
+  wait(1s)
+  develop(tab)
+  expect count_along(tab, (16.0, 4.0), (22.0, 4.0), is_enamel) == 12
+
+  wait(6s)
+  develop(tab)
+  flames = count_along(tab, (29.5, 49.0), (31.5, 45.0), color => color.r > 200 and color.g < 190)
+  expect flames >= 5
+
+  // The glow alone is smooth, so sharp changes along this line are threads.
+  reds = List.filled_by(24, k => color_at(tab, 25.0 + F64(k) * 0.4, 4.0).r)
+  expect List.filled_by(23, k => (reds[k + 1] - reds[k]).abs()).count(jump => jump > 15) >= 4
+}

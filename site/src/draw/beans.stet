@@ -26,7 +26,7 @@ pub fn Sprite.of(one: Bean, figure: Figure) -> Sprite {
 // The quad has room around the bean for its shadow.
 pub fn Sprite.quad(self) -> Quad { Quad.square(@figure.at, @radius * 1.4) }
 
-pub fn Sprite.color_at(self, pixel: g.Fragment, look: Look) -> Rgba {
+pub fn Sprite.color_at(self, pixel: g.Fragment, firelight: Rgb, look: Look) -> Rgba {
   offset = (pixel.position_2d() - @figure.at) / @radius
   lengthwise = direction(@figure.turn)
 
@@ -41,11 +41,11 @@ pub fn Sprite.color_at(self, pixel: g.Fragment, look: Look) -> Rgba {
   halo_alpha =
     0.5 * smoothstep(1.35, 0.8, mix(from_middle, (offset + toward_lamp * 0.2).length(), 0.5))
   alpha = mix(halo_alpha, 1.0, coverage)
-  color = halo.mix(@lit(on_bean, lengthwise), coverage / max(alpha, 0.001))
+  color = halo.mix(@lit(on_bean, lengthwise, firelight), coverage / max(alpha, 0.001))
   color.with_alpha(alpha)
 }
 
-fn Sprite.lit(self, on_bean: Vec2, lengthwise: Vec2) -> Rgb {
+fn Sprite.lit(self, on_bean: Vec2, lengthwise: Vec2, firelight: Rgb) -> Rgb {
   height = sqrt(saturate(1.0 - on_bean.length_squared()))
   slope = on_bean.rotate(lengthwise)
   facing = saturate(vec3(slope.x, slope.y, height).dot(vec3(-0.4, -0.58, 0.71)))
@@ -53,7 +53,8 @@ fn Sprite.lit(self, on_bean: Vec2, lengthwise: Vec2) -> Rgb {
 
   // Oil comes to the surface of a dark roast, and makes it shine.
   gloss = facing.powi(24) * (0.035 + 0.16 * @roast * @roast)
-  bounce = rgb(0.02, 0.012, 0.008) * saturate(slope.y * 1.5 - 0.4)
+  bounce =
+    (rgb(0.03, 0.018, 0.012) + firelight * (@shade + 0.15)) * saturate(slope.y * 1.4 - 0.2).powi(2)
   @shade * (mottling * (0.28 + 0.85 * facing) * @crease(on_bean))
     + rgb(1.0, 0.9, 0.8) * gloss
     + bounce

@@ -1,5 +1,5 @@
 // The parts of the machine that never move: its window, the chute and the tray.
-import shading { Rgb, Vec2, abs, exp, fract, mix, noise, rgb, saturate, smoothstep, vec2 }
+import shading { Rgb, Rgba, Vec2, abs, exp, fract, mix, noise, rgb, saturate, smoothstep, vec2 }
 import ../layout { board_size, duct_y, flue_end_y, flue_x, funnel_tip, pipe_radius }
 import ./shapes { Look, box, brass, copper, metal, toward_lamp }
 
@@ -8,13 +8,14 @@ const room: Rgb = rgb(0.0086, 0.0065, 0.0056)
 const enamel: Rgb = rgb(0.009, 0.04, 0.055)
 const frame_width: F32 = 1.1
 
-pub fn color_at(at: Vec2, look: Look) -> Rgb {
+// `glow` is the hot air's, which shows in the window.
+pub fn color_at(at: Vec2, glow: Rgba, look: Look) -> Rgb {
   var color =
     room + rgb(0.03, 0.016, 0.008) * smoothstep(42.0, 20.0, (at - vec2(31.0, 45.0)).length())
   color = with_tray(color, at, look)
   color = with_funnel(color, at, look)
   color = with_pipe(color, at, look)
-  with_window(color, at, look)
+  with_window(color, at, glow, look)
 }
 
 // A rounded strip of metal around a shape, from its outline to `width` outside it.
@@ -39,10 +40,11 @@ fn with_rim(
 
 fn window_outline(at: Vec2) -> F32 { box(at - board_size / 2.0, board_size / 2.0 + 0.1, 1.0) }
 
-fn with_window(under: Rgb, at: Vec2, look: Look) -> Rgb {
+fn with_window(under: Rgb, at: Vec2, glow: Rgba, look: Look) -> Rgb {
   dots = look.coverage(((at / 2.0).map(fract) - 0.5).length() * 2.0 - 0.07)
   lit = 0.55 + 0.75 * smoothstep(46.0, 0.0, (at - vec2(30.0, 20.0)).length())
-  color = under.mix(enamel * (lit + dots * 0.8), look.coverage(window_outline(at)))
+  inside = (enamel * (lit + dots * 0.8)).mix(glow.rgb(), glow.a)
+  color = under.mix(inside, look.coverage(window_outline(at)))
   framed = with_rim(color, at, look, frame_width, copper, point => window_outline(point))
 
   // The top and the bottom of the frame are slotted, which is where beans come and go.

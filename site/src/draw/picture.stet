@@ -10,16 +10,32 @@ import ./beans { Sprite }
 import ./chamber { Nozzle }
 import ./machine
 import ./shapes { Look }
+import ./threads { Mote }
+import ./wind { Breath }
 
-pub fn draw(world: World, setup: Setup, canvas: HTMLCanvasElement) {
+// What's kept on the GPU between frames, and the world's step that it has reached.
+pub type Picture { motes: gpu.Buffer<Mote>, steps: Int = 0 }
+
+pub fn Picture.new() -> Picture { Picture { motes: threads.new_motes() } }
+
+pub fn Picture.draw(edit self, world: World, setup: Setup, canvas: HTMLCanvasElement) {
+  air = wind.grid_of(world.roaster.air)
+  threads.carry(edit @motes, air, F32((world.steps - @steps).clamp(0, 6)), world.steps)
+  @steps = world.steps
+
   frame = g.Frame.new(canvas)
   camera = layout.camera(F32(frame.width), F32(frame.height))
   look = Look { pixel: camera.size.y / F32(frame.height), time: F32(world.steps % 36_000) / 60.0 }
   frame.render_to_screen(black, (edit pass) => {
     pass.camera = camera
-    pass.fill(pixel => machine.color_at(pixel.position_2d(), look))
+    pass.fill(pixel => {
+      at = pixel.position_2d()
+      machine.color_at(at, wind.glow_at(air, at, look), look)
+    })
+
+    threads.draw(edit pass, @motes, air, look)
     draw_chamber(edit pass, world, setup, look)
-    draw_beans(edit pass, world, look)
+    draw_beans(edit pass, world, air, look)
   })
 }
 
@@ -41,7 +57,7 @@ fn draw_chamber(edit pass: g.RenderPass, world: World, setup: Setup, look: Look)
   )
 }
 
-fn draw_beans(edit pass: g.RenderPass, world: World, look: Look) {
+fn draw_beans(edit pass: g.RenderPass, world: World, air: g.Grid<Breath>, look: Look) {
   sprites = List.filled_by(
     world.figures.size,
     id => Sprite.of(world.roaster.batch.beans[id], world.figures[id]),
@@ -50,6 +66,6 @@ fn draw_beans(edit pass: g.RenderPass, world: World, look: Look) {
     gpu.Buffer.of(sprites),
     :alpha,
     sprite => sprite.quad(),
-    (pixel, sprite) => sprite.color_at(pixel, look),
+    (pixel, sprite) => sprite.color_at(pixel, wind.firelight_at(air, sprite.figure.at), look),
   )
 }
