@@ -1,4 +1,4 @@
-import test_tabs { css, wait }
+import test_tabs { css, open_tab, wait }
 import ./looking {
   color_at, count_along, develop, is_copper, is_enamel, is_linen, is_raw_bean, is_steel,
   open_roaster,
@@ -48,4 +48,36 @@ test "hot air glows over the jet, and threads of it leave by the top" {
   // The glow alone is smooth, so sharp changes along this line are threads.
   reds = List.filled_by(24, k => color_at(tab, 25.0 + F64(k) * 0.4, 4.0).r)
   expect List.filled_by(23, k => (reds[k + 1] - reds[k]).abs()).count(jump => jump > 15) >= 4
+}
+
+test "a dropped batch lands on the tray, and a new one clears it" {
+  set_time_limit(2m)
+  tab = open_roaster()
+  wait(3s)
+  tab.click("Drop the batch")
+  wait(6s)
+  develop(tab)
+  expect count_along(tab, (2.0, 65.5), (60.0, 65.5), is_raw_bean) >= 6
+  expect count_along(tab, (27.0, 45.0), (33.0, 45.0), is_raw_bean) == 0
+
+  tab.click("New batch")
+  develop(tab)
+  expect count_along(tab, (2.0, 65.5), (60.0, 65.5), is_linen) == 12
+}
+
+test "the sliders show their settings, and a design brings its own" {
+  set_time_limit(2m)
+  tab = open_roaster()
+  tab.type("Blower", "35")
+  tab.type("Heat", "320")
+  expect tab.texts(css("[aria-label=Roaster] output")) == ["35%", "320 °C"]
+
+  tab.click("Twins")
+  develop(tab)
+  expect tab.texts(css("[aria-label=Roaster] output")) == ["60%", "275 °C"]
+  expect is_steel(color_at(tab, 8.0, 27.0)) and is_enamel(color_at(tab, 11.5, 25.0))
+}
+
+test "a browser with no GPU is told so" {
+  expect open_tab("/").is_visible("This page needs WebGPU.")
 }

@@ -22,3 +22,5 @@ pub fn World.step(edit self, setup: Setup) {
   @solidity += ((if @roaster.phase == :dropping { 0.12 } else { 1.0 }) - @solidity) * 0.12
   @steps += 1
 }
+
+pub fn World.drop_batch(edit self) { @roaster.drop_batch() }

@@ -1,0 +1,80 @@
+// The roaster's knobs and buttons.
+import icons { Icon }
+import ../grade { Grade }
+import ../roaster
+import ../session
+
+const goals: List<Grade> = [:light, :medium, :dark]
+
+pub view Controls() {
+  <section aria-label="Roaster">
+    <label class="slider">
+      <span>"Blower"</span>
+      <output>"{session.setup.blower}%"</output>
+      <input
+        type="range"
+        aria-label="Blower"
+        min="0"
+        max="100"
+        value={session.setup.blower}
+        on.input={session.set_blower(value)}
+      />
+    </label>
+    <label class="slider">
+      <span>"Heat"</span>
+      <output>"{session.setup.celsius} °C"</output>
+      <input
+        type="range"
+        aria-label="Heat"
+        min={roaster.coolest}
+        max={roaster.hottest}
+        step="5"
+        value={session.setup.celsius}
+        on.input={session.set_heat(value)}
+      />
+    </label>
+    <div class="choice">
+      <span>"Drop at"</span>
+      <div class="segmented" role="group" aria-label="Drop at">
+        for goal in goals {
+          <button aria-pressed={session.setup.goal == goal} on.click={session.set_goal(goal)}>
+            {goal.title}
+          </button>
+        }
+        <button aria-pressed={session.setup.goal is none} on.click={session.set_goal(none)}>
+          "By hand"
+        </button>
+      </div>
+    </div>
+    <Buttons/>
+  </section>
+}
+
+view Buttons() {
+  <div class="buttons">
+    <button
+      class="primary"
+      on.click={if session.is_roasting { session.drop_batch() } else { session.new_batch() }}
+    >
+      if session.is_roasting { "Drop the batch" } else { "New batch" }
+    </button>
+    <button
+      class="icon ghost"
+      aria-label="Pause"
+      data-tip="Pause"
+      aria-pressed={session.is_paused}
+      on.click={session.toggle_pause()}
+    >
+      <Icon name={icons.pause}/>
+    </button>
+    <button
+      class="icon ghost"
+      aria-label="Fast forward"
+      data-tip="Fast forward"
+      aria-pressed={session.is_fast}
+      on.click={session.toggle_fast()}
+    >
+      <Icon name={icons.fast_forward}/>
+    </button>
+  </div>
+}

@@ -1,0 +1,61 @@
+// The canvas. It steps the world 60 times a second, and draws it on each frame.
+import browser
+import gpu
+import graphics
+import ./draw/picture { Picture }
+import ./roaster
+import ./session
+
+const step_ms = 1000.0 / F64(roaster.steps_a_second)
+const fast_pace = 3.0
+
+// A hidden tab gets no frames, and a slow machine can't catch up, so a frame has only so many
+// steps.
+const most_steps = 6.25
+
+var screen: HTMLCanvasElement? = none
+var has_gpu: Bool? = none
+
+// A browser may take its GPU away, as after a long sleep, and then have none for a while.
+task find_gpu {
+  loop {
+    @has_gpu = await gpu.start()
+    if @has_gpu == true {
+      await gpu.lost()
+      @has_gpu = none
+    }
+
+    await sleep(2s)
+  }
+}
+
+task play {
+  run while @has_gpu == true and @screen is some(canvas)
+
+  var picture = Picture()
+  var last_frame = await Window.next_frame(), steps_due = 0.25
+  loop {
+    now = await Window.next_frame()
+    pace = if session.is_paused { 0.0 } else if session.is_fast { fast_pace } else { 1.0 }
+    steps_due = min(steps_due + (now - last_frame) / step_ms * pace, most_steps)
+    last_frame = now
+    while steps_due >= 1.0 {
+      session.step()
+      steps_due -= 1.0
+    }
+
+    graphics.resize_to_display(canvas)
+    picture.draw(session.world, session.setup, canvas)
+  }
+}
+
+pub view Stage() {
+  <div class="stage">
+    <canvas
+      role="img"
+      aria-label="Coffee beans roasting on jets of hot air, above a tray."
+      on.mount={@screen = element}
+    ></canvas>
+    if @has_gpu == false { <p class="alert">"This page needs WebGPU."</p> }
+  </div>
+}
