@@ -42,6 +42,16 @@ header p { margin: 4px 0 0; color: var(--muted-foreground); }
 .buttons .primary { flex: 1; }
 .designs { display: grid; grid-template-columns: repeat(3, 1fr); gap: 6px; }
 
+.panel.right { grid-area: right; }
+.panel.right section:first-child { margin-top: 0; padding-top: 26px; border-top: 0; }
+.heading { display: flex; justify-content: space-between; align-items: baseline; }
+.heading span { font-size: 18px; font-variant-numeric: tabular-nums; color: #f6e3c8; }
+.advice { min-height: 4.4em; margin: 0; padding: 10px 12px; border-radius: 8px; background: #241d18; }
+.advice.urgent { background: #4a1a12; color: #ffd2bd; }
+.figures { display: grid; grid-template-columns: repeat(3, 1fr); gap: 10px 6px; margin: 0; }
+.figures dt { font-size: 12px; font-weight: 400; color: var(--muted-foreground); }
+.figures dd { margin: 0; font-size: 19px; font-variant-numeric: tabular-nums; }
+
 @media (max-width: 980px) {
   main { grid-template: "title title" auto "stage stage" auto "left right" auto / 1fr 1fr; height: auto; max-width: none; }
   header { padding: 12px 20px 4px; }

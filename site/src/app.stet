@@ -1,6 +1,7 @@
 // The page: the roaster in the middle, with its controls beside it.
 import widgets/tooltips
 import ./panels/controls { Controls }
+import ./panels/readout { Readout }
 import ./panels/workshop { Workshop }
 import ./stage { Stage }
 
@@ -14,6 +15,9 @@ view Page() {
     <div class="panel left">
       <Controls/>
       <Workshop/>
+    </div>
+    <div class="panel right">
+      <Readout/>
     </div>
     <tooltips.Tooltips/>
   </main>

@@ -1,4 +1,4 @@
-import test_tabs { css, open_tab, wait }
+import test_tabs { css, open_tab, role, wait }
 import ./looking {
   color_at, count_along, develop, is_copper, is_enamel, is_linen, is_raw_bean, is_steel,
   open_roaster,
@@ -80,4 +80,25 @@ test "the sliders show their settings, and a design brings its own" {
 
 test "a browser with no GPU is told so" {
   expect open_tab("/").is_visible("This page needs WebGPU.")
+}
+
+test "the readout follows the batch, and its clock can be paused or hurried" {
+  set_time_limit(2m)
+  tab = open_roaster()
+  expect tab.texts(css("dd")) == ["20 °C", "0%", "0%", "0", "480", "0"]
+  expect tab.texts(role(:status)).has("Green beans are pouring in.")
+
+  wait(6200ms)
+  expect tab.texts(role(:timer)) == ["0:03"]
+  expect tab.texts(css("dd"))[3..] == ["480", "0", "0"]
+
+  tab.click("Pause")
+  wait(3s)
+  expect tab.texts(role(:timer)) == ["0:03"]
+
+  tab.click("Pause")
+  tab.click("Fast forward")
+  tab.set_frame_rate(30)
+  wait(1s)
+  expect tab.texts(role(:timer)) == ["0:06"]
 }

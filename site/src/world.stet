@@ -1,12 +1,15 @@
 // One batch in the roaster, with all that's kept to show it. None of it is on the GPU, so a roast
 // outlasts the loss of one.
 import ./figures { Figure }
+import ./journal { Journal }
+import ./report { Report }
 import ./roaster { Roaster, Setup }
 
 // `solidity` is how much of the chamber shows. It fades while the batch is dropped through it.
 pub type World {
   pub readonly roaster: Roaster,
   pub readonly figures: List<Figure>,
+  pub readonly journal: Journal = Journal(),
   pub readonly solidity: F32 = 1.0,
   pub readonly steps: Int = 0,
 }
@@ -17,6 +20,7 @@ pub fn World.new(seed: u32) -> World {
 }
 
 pub fn World.step(edit self, setup: Setup) {
+  @journal.record(@roaster)
   @roaster.step(setup)
   figures.follow(edit @figures, @roaster.batch)
   @solidity += ((if @roaster.phase == :dropping { 0.12 } else { 1.0 }) - @solidity) * 0.12
@@ -24,3 +28,5 @@ pub fn World.step(edit self, setup: Setup) {
 }
 
 pub fn World.drop_batch(edit self) { @roaster.drop_batch() }
+
+pub fn World.report(self) -> Report { Report.of(@roaster, @journal) }

@@ -1,0 +1,56 @@
+// What has happened to each bean so far, for the chart and the advice.
+import ./batch { Batch, BeanId }
+import ./bean
+import ./roaster { Roaster, steps_a_second }
+
+// Each bean's temperature in degrees, or none if it wasn't in the chamber, and the range that holds
+// nine in ten of them.
+pub data Entry { second: Int, beans: List<Int?>, low: Int, middle: Int, high: Int }
+
+// A roast can be left on for ever, so a full journal forgets every other entry.
+const most_entries = 200
+
+// A bean counts as circulating if the air has carried it upward within this many steps.
+const memory_steps = 10 * steps_a_second
+
+pub type Journal {
+  pub readonly entries: List<Entry> = [],
+  last_climbs: List<Int?> = List.filled(batch.size, none),
+  seconds_apart: Int = 1,
+}
+
+pub fn Journal.new() -> Journal { Journal {} }
+
+// This is called before each step.
+pub fn Journal.record(edit self, roaster: Roaster) {
+  if roaster.phase != :roasting { return }
+  now = roaster.roasting_steps
+  for id, place in roaster.batch.places {
+    if place is :chamber(body) and body.down < -50 { @last_climbs[id] = now }
+  }
+
+  if now % (@seconds_apart * steps_a_second) == 0 {
+    @add_entry(roaster.batch, now / steps_a_second)
+  }
+}
+
+fn Journal.add_entry(edit self, beans: Batch, second: Int) {
+  degrees: List<Int?> = List.filled_by(batch.size, id => {
+    if beans.places[id] is :chamber(_) { beans.beans[id].temperature / bean.degree } else { none }
+  })
+
+  sorted = degrees.filter_map(one => one).sorted()
+  if sorted.is_empty() { return }
+  (low, middle, high) =
+    (sorted[sorted.size / 20], sorted[sorted.size / 2], sorted[sorted.size * 19 / 20])
+  @entries.push(Entry { second, beans: degrees, low, middle, high })
+  if @entries.size > most_entries {
+    apart = @seconds_apart * 2
+    @entries.retain(entry => entry.second % apart == 0)
+    @seconds_apart = apart
+  }
+}
+
+pub fn Journal.is_circulating(self, id: BeanId, now: Int) -> Bool {
+  @last_climbs[id] is some(climbed) and now - climbed <= memory_steps
+}

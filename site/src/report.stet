@@ -1,0 +1,75 @@
+// The figures that the page shows about a batch, and a word of advice.
+import ./batch { Census }
+import ./bean
+import ./journal { Journal }
+import ./roaster { Phase, Roaster }
+
+// `celsius` is the middle bean's temperature, when the journal last looked in the chamber.
+pub data Report {
+  phase: Phase,
+  seconds: Int,
+  census: Census,
+  celsius: Int,
+  percent_lighter: Int,
+  circulating: Int,
+  scorching: Int,
+  cracked: Int,
+  in_flue: Int,
+  in_funnel: Int,
+}
+
+pub fn Report.of(machine: Roaster, journal: Journal) -> Report {
+  (beans, places) = (machine.batch.beans, machine.batch.places)
+  raw_weight = beans.sum(one => one.dry_mass + bean.raw_water)
+  var circulating = 0
+  for id, place in places {
+    if place is :chamber(_) and journal.is_circulating(id, machine.roasting_steps) {
+      circulating += 1
+    }
+  }
+
+  Report {
+    phase: machine.phase,
+    seconds: machine.roasting_steps / roaster.steps_a_second,
+    census: machine.batch.census(),
+    celsius: journal.entries.last()?.middle else (bean.room_temperature / bean.degree),
+    percent_lighter: (raw_weight - beans.sum(one => one.weight())) * 100 / raw_weight,
+    circulating,
+    scorching: beans.count(one => one.temperature > bean.scorch_temperature),
+    cracked: beans.count(one => one.has_cracked),
+    in_flue: places.count(place => place is :chute(ride) and ride.leg == :flue),
+    in_funnel: places.count(place => place is :chute(ride) and ride.leg == :funnel),
+  }
+}
+
+pub fn Report.percent_circulating(self) -> Int {
+  if @census.chamber == 0 { 0 } else { @circulating * 100 / @census.chamber }
+}
+
+pub table Advice | is_warning: Bool | words: Str {
+  loading        | false            | "Green beans are pouring in."
+  drying         | false            | "The beans are drying. They'll get lighter as they do."
+  browning       | false            | "They're browning and swelling, and the air lifts them higher."
+  cracking       | false            | "First crack! They're at their lightest now, so watch the top."
+  blowing_out    | true             | "Beans are blowing out. Ease off the blower."
+  leaking        | true             | "Beans are falling out of the chamber. Mend or raise its walls."
+  scorching      | true             | "Some beans are scorching. Give them more air, or less heat."
+  stalled        | true             | "Many beans are lying still. Try more air, or steeper walls."
+  dropping       | false            | "The batch is on its way to the tray."
+  done           | false            | "The batch is on the tray."
+}
+
+// The most urgent thing to say.
+pub fn Report.advice(self) -> Advice {
+  match @phase {
+    :loading => :loading
+    :dropping => :dropping
+    :done => :done
+    :roasting if @in_flue > 2 => :blowing_out
+    :roasting if @in_funnel > 1 => :leaking
+    :roasting if @scorching > 12 => :scorching
+    :roasting if @seconds >= 12 and @percent_circulating() < 60 => :stalled
+    :roasting if @cracked > batch.size / 4 => :cracking
+    :roasting => if @celsius >= 150 { :browning } else { :drying }
+  }
+}

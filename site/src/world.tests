@@ -1,0 +1,40 @@
+import vectors { vec2 }
+import ./report { Advice }
+
+// Each piece of advice that a roast gives, in the order that they first come up.
+fn advice_for(setup: Setup, seconds: Int) -> List<Advice> {
+  var world = World.new(1), given = Set<Advice>()
+  for _ in 0..seconds * 4 {
+    for _ in 0..15 { world.step(setup) }
+    given.add(world.report().advice())
+  }
+
+  given.keys()
+}
+
+test "a good roast goes through its stages with no warning" {
+  set_time_limit(2m)
+  expect advice_for(Setup { ..Setup.of(:twins), blower: 55, goal: :light }, 70)
+    == [:loading, :drying, :browning, :cracking, :dropping, :done]
+}
+
+test "each kind of trouble gets its own warning" {
+  set_time_limit(2m)
+  fountain = Setup.of(:fountain)
+  expect advice_for(Setup { ..fountain, blower: 100 }, 12).has(:blowing_out)
+  expect advice_for(Setup { ..fountain, blower: 30, celsius: 350 }, 20).has(:scorching)
+  expect advice_for(Setup.of(:bucket), 20).has(:stalled)
+
+  var holed = fountain
+  holed.chamber.erase(vec2(19.0, 39.0), vec2(21.0, 42.0))
+  expect advice_for(holed, 6).has(:leaking)
+}
+
+test "a roast that's left on keeps a journal of bounded size, from its start" {
+  set_time_limit(2m)
+  setup = Setup { ..Setup.of(:bucket), blower: 0 }
+  var world = World.new(1)
+  for _ in 0..210 * 60 { world.step(setup) }
+  seconds = world.journal.entries.map(entry => entry.second)
+  expect seconds == List.filled_by(104, k => k * 2)
+}
