@@ -25,7 +25,9 @@ h2 { margin: 0; font-size: 18px; font-weight: 400; color: #f6e3c8; }
 header p { margin: 4px 0 0; color: var(--muted-foreground); }
 
 .stage { grid-area: stage; position: relative; }
-.stage canvas { position: absolute; inset: 0; width: 100%; height: 100%; touch-action: none; }
+.stage canvas, .stage svg { position: absolute; inset: 0; width: 100%; height: 100%; }
+.stage canvas { touch-action: none; }
+.stage svg { pointer-events: none; fill: #f6e3c8; font-size: 1.35px; }
 .stage .alert { position: absolute; inset: 40% 10% auto; }
 
 .panel { padding: 0 20px 20px; overflow-y: auto; }
@@ -34,7 +36,8 @@ header p { margin: 4px 0 0; color: var(--muted-foreground); }
 
 .slider { display: grid; grid-template-columns: 1fr auto; gap: 4px; }
 .slider input { grid-column: 1 / -1; width: 100%; }
-.slider output { font-variant-numeric: tabular-nums; color: #f6e3c8; }
+.slider span { grid-area: 1 / 1; }
+.slider output { grid-area: 1 / 2; font-variant-numeric: tabular-nums; color: #f6e3c8; }
 .choice { display: grid; gap: 6px; font-weight: 500; }
 .segmented { display: flex; width: 100%; }
 .segmented button { flex: 1 1 auto; padding-inline: 6px; }
@@ -46,11 +49,28 @@ header p { margin: 4px 0 0; color: var(--muted-foreground); }
 .panel.right section:first-child { margin-top: 0; padding-top: 26px; border-top: 0; }
 .heading { display: flex; justify-content: space-between; align-items: baseline; }
 .heading span { font-size: 18px; font-variant-numeric: tabular-nums; color: #f6e3c8; }
-.advice { min-height: 4.4em; margin: 0; padding: 10px 12px; border-radius: 8px; background: #241d18; }
+.advice { display: grid; align-content: center; align-items: center; gap: 2px 12px; min-height: 6.2em; padding: 8px 12px; border-radius: 8px; background: #241d18; }
 .advice.urgent { background: #4a1a12; color: #ffd2bd; }
+.advice:has(.score) { grid-template-columns: auto 1fr; }
+.advice small { grid-column: 1 / -1; font-size: 11.5px; color: var(--muted-foreground); }
+.score { font: 36px/1 var(--font-heading); color: #ffb661; }
 .figures { display: grid; grid-template-columns: repeat(3, 1fr); gap: 10px 6px; margin: 0; }
 .figures dt { font-size: 12px; font-weight: 400; color: var(--muted-foreground); }
 .figures dd { margin: 0; font-size: 19px; font-variant-numeric: tabular-nums; }
+
+figure { margin: 0; }
+figcaption { display: flex; justify-content: space-between; align-items: baseline; margin: 0 0 6px; font-size: 13px; color: inherit; }
+figcaption small { font-size: 11px; color: var(--muted-foreground); }
+figure svg { display: block; width: 100%; border-radius: 8px; background: #241d18; }
+figure line { stroke: #57483b; stroke-dasharray: 2 3; }
+figure text { font-size: 9.5px; fill: #ab9c8d; }
+figure polyline { fill: none; stroke-width: 2; stroke-linejoin: round; }
+figure .band { fill: #e8873a55; }
+figure .middle { stroke: #ffb661; }
+figure .linen { background: #e6dcc8; }
+.linen line { stroke: #a8987e; }
+.linen text { fill: #5c4d3e; }
+.linen .goal { fill: #9c3406; font-weight: 700; }
 
 @media (max-width: 980px) {
   main { grid-template: "title title" auto "stage stage" auto "left right" auto / 1fr 1fr; height: auto; max-width: none; }

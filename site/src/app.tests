@@ -59,9 +59,16 @@ test "a dropped batch lands on the tray, and a new one clears it" {
   develop(tab)
   expect count_along(tab, (2.0, 65.5), (60.0, 65.5), is_raw_bean) >= 6
   expect count_along(tab, (27.0, 45.0), (33.0, 45.0), is_raw_bean) == 0
+  expect tab.texts(css(".stage text")) == ["Pale 480"]
+  expect tab.texts(css(".advice > *")) == [
+    "0",
+    "Grassy and sour. Too many beans stayed pale.",
+    "Out of 100 as a medium roast. Best so far: 0",
+  ]
 
   tab.click("New batch")
   develop(tab)
+  expect tab.texts(css(".stage text")).is_empty() and tab.is_visible("Batch 2")
   expect count_along(tab, (2.0, 65.5), (60.0, 65.5), is_linen) == 12
 }
 
@@ -90,6 +97,7 @@ test "the readout follows the batch, and its clock can be paused or hurried" {
 
   wait(6200ms)
   expect tab.texts(role(:timer)) == ["0:03"]
+  expect tab.attribute(css("polyline.middle"), "points")?.starts_with("0.0,168.0 3.5,") == true
   expect tab.texts(css("dd"))[3..] == ["480", "0", "0"]
 
   tab.click("Pause")

@@ -1,10 +1,14 @@
 // The figures that the page shows about a batch, and a word of advice.
 import ./batch { Census }
 import ./bean
+import ./cupping
 import ./journal { Journal }
 import ./roaster { Phase, Roaster }
 
+const color_bins = 32
+
 // `celsius` is the middle bean's temperature, when the journal last looked in the chamber.
+// `colors` is a histogram of the whole batch.
 pub data Report {
   phase: Phase,
   seconds: Int,
@@ -16,6 +20,7 @@ pub data Report {
   cracked: Int,
   in_flue: Int,
   in_funnel: Int,
+  colors: List<Int>,
 }
 
 pub fn Report.of(machine: Roaster, journal: Journal) -> Report {
@@ -39,6 +44,7 @@ pub fn Report.of(machine: Roaster, journal: Journal) -> Report {
     cracked: beans.count(one => one.has_cracked),
     in_flue: places.count(place => place is :chute(ride) and ride.leg == :flue),
     in_funnel: places.count(place => place is :chute(ride) and ride.leg == :funnel),
+    colors: cupping.histogram(beans.map(one => one.color), color_bins),
   }
 }
 

@@ -1,25 +1,45 @@
 // The page's state: the player's settings, and the batch that's in the roaster.
 import ./chamber { Percent }
+import ./cupping { Cupping }
 import ./designs { Design }
 import ./grade { Grade }
+import ./journal { Entry }
 import ./roaster { Celsius, Setup }
+import ./tray { Section }
 import ./world { World }
 
 pub var setup = Setup.of(:fountain)
 pub var world = World.new(1)
 pub var batch_number: u32 = 1
+pub var judged: Cupping? = none
+pub var best_score = 0
 pub var is_paused = false
 pub var is_fast = false
 
-// The panels show this, which changes a few times a second, and not the world itself.
+// The panels show these, which change a few times a second, and not the world itself.
 pub var report = @world.report()
+pub var entries = List<Entry>()
+pub var sections = List<Section>()
 const steps_between_reports = 15
 
 pub live is_roasting = @report.phase is :loading | :roasting
 
 pub fn step() {
   @world.step(@setup)
-  if @world.steps % steps_between_reports == 0 { @report = @world.report() }
+  if @world.steps % steps_between_reports == 0 { publish() }
+}
+
+fn publish() {
+  @report = @world.report()
+  @entries = @world.journal.entries
+  @sections = tray.sections(@world.roaster.batch)
+  if @report.phase == :done and @judged is none { judge() }
+}
+
+fn judge() {
+  result = Cupping.of(@world.roaster.batch.beans.map(bean => bean.color), @setup.goal)
+  @judged = result
+  @best_score = max(@best_score, result.score)
 }
 
 pub fn set_blower(blower: Percent) { @setup.blower = blower }
@@ -30,14 +50,15 @@ pub fn toggle_fast() { @is_fast = not @is_fast }
 
 pub fn drop_batch() {
   @world.drop_batch()
-  @report = @world.report()
+  publish()
   @is_paused = false
 }
 
 pub fn new_batch() {
   @batch_number +%= 1
   @world = World.new(@batch_number)
-  @report = @world.report()
+  @judged = none
+  publish()
   @is_paused = false
 }
 

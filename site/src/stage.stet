@@ -3,6 +3,7 @@ import browser
 import gpu
 import graphics
 import ./draw/picture { Picture }
+import ./layout
 import ./roaster
 import ./session
 
@@ -56,6 +57,28 @@ pub view Stage() {
       aria-label="Coffee beans roasting on jets of hot air, above a tray."
       on.mount={@screen = element}
     ></canvas>
+    <TrayLabels/>
     if @has_gpu == false { <p class="alert">"This page needs WebGPU."</p> }
   </div>
+}
+
+// An SVG fits its view box to the stage just as the camera does, so it can use the same places.
+view TrayLabels() {
+  (corner, size) = (layout.top_left.to_f64(), layout.size.to_f64())
+
+  <svg viewBox="{corner.x} {corner.y} {size.x} {size.y}">
+    for section in session.sections key section.grade {
+      <text
+        x={F64(section.left + section.width() / 2.0)}
+        y={F64(layout.tray_label_y)}
+        text-anchor="middle"
+      >
+        if section.width() >= 6.0 {
+          "{section.grade.title} {section.beans.size}"
+        } else {
+          "{section.beans.size}"
+        }
+      </text>
+    }
+  </svg>
 }

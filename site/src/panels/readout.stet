@@ -1,5 +1,7 @@
 // How the roast is going, in words and figures.
+import ../cupping { Cupping }
 import ../session
+import ./charts { Colors, Curve }
 
 pub view Readout() {
   live report = session.report
@@ -9,9 +11,13 @@ pub view Readout() {
       <h2>"Batch {session.batch_number}"</h2>
       <span role="timer">"{@report.seconds / 60}:{(@report.seconds % 60).zero_pad(2)}"</span>
     </div>
-    <p class="advice" class.urgent={@report.advice().is_warning} role="status">
-      {@report.advice().words}
-    </p>
+    <div class="advice" class.urgent={@report.advice().is_warning} role="status">
+      if session.judged is some(cupping) {
+        <Score cupping={cupping}/>
+      } else {
+        {@report.advice().words}
+      }
+    </div>
     <dl class="figures">
       <Figure label="Beans at" value="{@report.celsius} °C"/>
       <Figure label="Circulating" value="{@report.percent_circulating()}%"/>
@@ -21,6 +27,16 @@ pub view Readout() {
       <Figure label="On tray" value="{@report.census.tray}"/>
     </dl>
   </section>
+  <section aria-label="Charts">
+    <Curve/>
+    <Colors/>
+  </section>
+}
+
+view Score(cupping: Cupping) {
+  <strong class="score">"{cupping.score}"</strong>
+  <span>{cupping.verdict.words}</span>
+  <small>"Out of 100 as a {cupping.grade.name} roast. Best so far: {session.best_score}"</small>
 }
 
 view Figure(label: Str, value: Str) {

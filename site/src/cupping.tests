@@ -1,0 +1,12 @@
+test Cupping.of {
+  [550_000, 550_000], :medium => Cupping { score: 100, grade: :medium, verdict: :superb }
+  [460_000, 640_000], :medium => Cupping { score: 80, grade: :medium, verdict: :good }
+  [0, 1_000_000], :medium     => Cupping { score: 0, grade: :medium, verdict: :uneven }
+  [375_000], :dark            => Cupping { score: 13, grade: :dark, verdict: :too_light }
+  [765_000], :medium          => Cupping { score: 52, grade: :medium, verdict: :too_dark }
+  [765_000], none             => Cupping { score: 100, grade: :dark, verdict: :superb }
+  [0], none                   => Cupping { score: 16, grade: :light, verdict: :grassy }
+  [1_000_000], none           => Cupping { score: 47, grade: :dark, verdict: :ashy }
+}
+
+expect histogram([0, 249_999, 250_000, 1_000_000], 4) == [2, 1, 0, 1]
