@@ -82,6 +82,14 @@ fn ease(one: Filling, other: Filling, by_beans: [F64]) -> F64 {
   1.0 / (1.0 + by_beans[beans])
 }
 
+// With the chamber open to the room, its hot air floats away and cools.
+pub fn Air.vent(edit self) {
+  for k, edit celsius in @celsius {
+    @down[k] -= (celsius - room_celsius) * 0.00002
+    celsius += (room_celsius - celsius) * 0.004
+  }
+}
+
 // ## Flowing
 
 // The air carries its own speed and heat along, so each place takes those of the place upwind.

@@ -65,3 +65,13 @@ test "the air in a sealed chamber doesn't run away" {
   expect every cell in 0..board.cell_count { air.velocity(cell).length() < 2.0 }
   expect updraft(air, 30) == 0.0
 }
+
+test "vented air is soon back to the room's temperature" {
+  var air = blown(straight_up, (_, _) => :nothing)
+  for _ in 0..600 {
+    air.vent()
+    air.step(List.filled(board.cell_count, :nothing), [])
+  }
+
+  expect every cell in 0..board.cell_count { air.temperature(cell) < 35.0 }
+}

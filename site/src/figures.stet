@@ -24,7 +24,7 @@ pub fn follow(edit figures: [Figure], batch: Batch) {
   }
 
   for section in tray.sections(batch) {
-    for rank, id in section.beans { figures[id].settle(id, section.spot(rank) + quirk(id) * 0.2) }
+    for rank, id in section.beans { figures[id].settle(id, section.spot(rank) + quirk(id) * 0.3) }
   }
 }
 

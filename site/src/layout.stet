@@ -17,9 +17,9 @@ pub const pipe_radius: F32 = 1.7
 
 pub const funnel_tip: Vec2 = vec2(30.0, 59.0)
 
-pub const tray_middle: Vec2 = vec2(31.0, 66.0)
-pub const tray_half_size: Vec2 = vec2(35.3, 5.6)
-pub const tray_label_y: F32 = 74.0
+pub const tray_middle: Vec2 = vec2(31.0, 66.7)
+pub const tray_half_size: Vec2 = vec2(35.3, 6.2)
+pub const tray_label_y: F32 = 74.9
 
 // Shows all of the machine, as large as it fits and in the middle of a canvas.
 pub fn camera(width: F32, height: F32) -> Camera2d {

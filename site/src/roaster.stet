@@ -48,6 +48,7 @@ pub fn Roaster.drop_batch(edit self) {
 pub fn Roaster.step(edit self, setup: Setup) {
   solids = if @is_shut() { setup.chamber.solids() } else { List.filled(board.cell_count, false) }
   @fan += ((if @phase == :roasting { F64(setup.blower) / 100.0 } else { 0.0 }) - @fan) * 0.04
+  if not @is_shut() { @air.vent() }
   @air.step(@filling(solids), if @is_shut() { @blasts(setup) } else { [] })
   @batch.step(solids, @trade_with_air())
   if @phase == :roasting { @roasting_steps += 1 }

@@ -4,9 +4,9 @@ import ./batch { Batch, BeanId }
 import ./grade { Grade }
 import ./layout
 
-const beans_in_column = 8
-const spacing: Vec2 = vec2(1.0, 1.14)
-const gap: F32 = 1.1
+const beans_in_column = 9
+const spacing: Vec2 = vec2(1.1, 1.15)
+const gap: F32 = 1.0
 
 // The beans of one grade, and where their first column is.
 pub data Section { grade: Grade, beans: List<BeanId>, left: F32 }
@@ -36,4 +36,9 @@ pub fn sections(batch: Batch) -> List<Section> {
 
   for edit section in found { section.left += layout.tray_middle.x - (left - gap) / 2.0 }
   found
+}
+
+test "however a batch splits into grades, it fits on the tray" {
+  most_columns = batch.size.ceil_div(beans_in_column) + Grade.all.size - 1
+  expect F32(most_columns) * spacing.x + 4.0 * gap < 2.0 * layout.tray_half_size.x - 1.0
 }
