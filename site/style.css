@@ -26,8 +26,14 @@ header p { margin: 4px 0 0; color: var(--muted-foreground); }
 
 .stage { grid-area: stage; position: relative; }
 .stage canvas, .stage svg { position: absolute; inset: 0; width: 100%; height: 100%; }
-.stage canvas { touch-action: none; }
+.stage canvas { touch-action: none; cursor: crosshair; }
 .stage svg { pointer-events: none; fill: #f6e3c8; font-size: 1.35px; }
+.brush { fill: #fff2; stroke: #fffc; stroke-width: 0.12; }
+.limit { stroke: #fff4; stroke-width: 0.1; stroke-dasharray: 0.5 0.7; }
+.handle { fill: none; stroke: #fff9; stroke-width: 0.22; filter: drop-shadow(0 0 0.2px black); }
+.handle circle { fill: #12333d; }
+.handle.chosen { stroke: white; }
+.handle.chosen circle { fill: #46c6e6; }
 .stage .alert { position: absolute; inset: 40% 10% auto; }
 
 .panel { padding: 0 20px 20px; overflow-y: auto; }
@@ -44,11 +50,15 @@ header p { margin: 4px 0 0; color: var(--muted-foreground); }
 .buttons { display: flex; gap: 4px; }
 .buttons .primary { flex: 1; }
 .designs { display: grid; grid-template-columns: repeat(3, 1fr); gap: 6px; }
+.tools button { flex: 1; flex-direction: column; gap: 3px; height: auto; padding: 7px 0 5px; font-size: 12px; }
+.hint { min-height: 3em; margin: -4px 0 -6px; font-size: 12.5px; color: var(--muted-foreground); }
+.jet { display: grid; grid-template-columns: 1fr 1fr; gap: 6px 14px; }
+button.icon[aria-pressed=true] { background: #4a2f18; color: #ffb661; }
 
 .panel.right { grid-area: right; }
 .panel.right section:first-child { margin-top: 0; padding-top: 26px; border-top: 0; }
-.heading { display: flex; justify-content: space-between; align-items: baseline; }
-.heading span { font-size: 18px; font-variant-numeric: tabular-nums; color: #f6e3c8; }
+.heading { display: flex; justify-content: space-between; align-items: center; }
+.heading [role=timer] { font-size: 18px; font-variant-numeric: tabular-nums; color: #f6e3c8; }
 .advice { display: grid; align-content: center; align-items: center; gap: 2px 12px; min-height: 6.2em; padding: 8px 12px; border-radius: 8px; background: #241d18; }
 .advice.urgent { background: #4a1a12; color: #ffd2bd; }
 .advice:has(.score) { grid-template-columns: auto 1fr; }

@@ -1,12 +1,36 @@
 // The page: the roaster in the middle, with its controls beside it.
+import widgets/shortcuts { Command }
 import widgets/tooltips
+import ./bench
 import ./panels/controls { Controls }
 import ./panels/readout { Readout }
 import ./panels/workshop { Workshop }
+import ./session
 import ./stage { Stage }
 
+type Shortcut = undo | pause | fast_forward
+
+const commands: List<Command<Shortcut>> = [
+  Command { id: :undo, label: "Undo", keys: "mod+z" },
+  Command { id: :pause, label: "Pause", keys: "p" },
+  Command { id: :fast_forward, label: "Fast forward", keys: "f" },
+]
+
+fn run(shortcut: Shortcut) {
+  match shortcut {
+    :undo => bench.undo_change()
+    :pause => session.toggle_pause()
+    :fast_forward => session.toggle_fast()
+  }
+}
+
 view Page() {
-  <main class="dark">
+  var listener = shortcuts.Listener()
+
+  <main
+    class="dark"
+    on.keydown={if @listener.press(event, commands) is some(shortcut) { run(shortcut) }}
+  >
     <header>
       <h1>"Beans on a Cushion"</h1>
       <p>"Keep every bean moving, and let none scorch."</p>

@@ -1,6 +1,6 @@
 import test_tabs { css, open_tab, role, wait }
 import ./looking {
-  color_at, count_along, develop, is_copper, is_enamel, is_linen, is_raw_bean, is_steel,
+  color_at, count_along, develop, drag, is_copper, is_enamel, is_linen, is_raw_bean, is_steel,
   open_roaster,
 }
 
@@ -109,4 +109,52 @@ test "the readout follows the batch, and its clock can be paused or hurried" {
   tab.set_frame_rate(30)
   wait(1s)
   expect tab.texts(role(:timer)) == ["0:06"]
+}
+
+test "a wall appears under the pointer, and can be erased and brought back" {
+  set_time_limit(2m)
+  tab = open_roaster()
+  tab.click("Mirror")
+  drag(tab, [(4.0, 30.0), (4.0, 48.0), (12.0, 48.0)])
+  develop(tab)
+  expect is_steel(color_at(tab, 4.0, 40.0)) and is_steel(color_at(tab, 57.0, 40.0))
+
+  tab.click("Erase")
+  drag(tab, [(4.0, 36.0), (4.0, 44.0)])
+  develop(tab)
+  expect is_enamel(color_at(tab, 4.0, 40.0)) and is_steel(color_at(tab, 4.0, 32.0))
+
+  tab.click("Undo")
+  develop(tab)
+  expect is_steel(color_at(tab, 4.0, 40.0))
+}
+
+test "a jet can be added, set and removed" {
+  set_time_limit(2m)
+  tab = open_roaster()
+  tab.click("Jets")
+  drag(tab, [(8.0, 30.0), (6.5, 46.0)])
+  tab.type("Aim", "-20")
+  develop(tab)
+  expect is_copper(color_at(tab, 6.5, 46.9))
+  expect tab.texts(css(".jet output")) == ["60%", "-20°"]
+
+  tab.click("Remove jet")
+  develop(tab)
+  expect is_enamel(color_at(tab, 6.5, 46.9))
+  expect tab.texts(css(".jet output")) == ["100%", "0°"]
+}
+
+test "undoing in the middle of a drag lets go of the jet" {
+  set_time_limit(2m)
+  tab = open_roaster()
+  tab.click("Jets")
+  tab.point_at(css("canvas"), 100.0, 300.0)
+  tab.pointer_down()
+  expect tab.count(css(".handle")) == 2
+
+  tab.press("ctrl+z")
+  tab.point_at(css("canvas"), 120.0, 320.0)
+  tab.pointer_up()
+  expect tab.count(css(".handle")) == 1
 }

@@ -4,6 +4,9 @@ import ./board { Cell, Field }
 
 pub type Point = Vec2<F64>
 
+// The mirror runs down the middle of column 30, so that one jet can sit on it.
+pub fn reflection(point: Point) -> Point { vec2(61.0 - point.x, point.y) }
+
 // Nothing can be built in the top rows, so the feed and the flue always have room.
 pub const first_row = 6
 

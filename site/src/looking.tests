@@ -31,6 +31,16 @@ pub fn color_at(tab: BrowserTab, x: F64, y: F64) -> TestColor {
   tab.color_at(css("canvas"), across, down)
 }
 
+pub fn drag(tab: BrowserTab, path: [(F64, F64)]) {
+  for k, (x, y) in path {
+    (across, down) = pixel_of(tab, x, y)
+    tab.point_at(css("canvas"), across, down)
+    if k == 0 { tab.pointer_down() }
+  }
+
+  tab.pointer_up()
+}
+
 // How many of twelve points, spread along a line, have a color that passes the test.
 pub fn count_along(
   tab: BrowserTab,

@@ -1,5 +1,5 @@
 // The page's state: the player's settings, and the batch that's in the roaster.
-import ./chamber { Percent }
+import ./chamber { Chamber, Percent }
 import ./cupping { Cupping }
 import ./designs { Design }
 import ./grade { Grade }
@@ -42,6 +42,7 @@ fn judge() {
   @best_score = max(@best_score, result.score)
 }
 
+pub fn set_chamber(take built: Chamber) { @setup.chamber = built }
 pub fn set_blower(blower: Percent) { @setup.blower = blower }
 pub fn set_heat(celsius: Celsius) { @setup.celsius = celsius }
 pub fn set_goal(goal: Grade?) { @setup.goal = goal }

@@ -2,8 +2,12 @@
 import browser
 import gpu
 import graphics
+import shading { vec2 }
+import ./bench
+import ./chamber { Point }
 import ./draw/picture { Picture }
 import ./layout
+import ./overlay { Overlay }
 import ./roaster
 import ./session
 
@@ -50,35 +54,25 @@ task play {
   }
 }
 
+fn place_of(event: PointerEvent) -> Point {
+  camera = layout.camera(F32(event.width), F32(event.height))
+  uv = vec2(F32(event.x / max(event.width, 1.0)), F32(event.y / max(event.height, 1.0)))
+  (camera.top_left + uv * camera.size).to_f64()
+}
+
 pub view Stage() {
   <div class="stage">
     <canvas
       role="img"
       aria-label="Coffee beans roasting on jets of hot air, above a tray."
       on.mount={@screen = element}
+      on.pointerdown={if event.button == 0 { bench.press(event.id, place_of(event)) }}
+      on.pointermove={bench.move(event.id, place_of(event))}
+      on.pointerup={bench.release(event.id)}
+      on.pointercancel={bench.release(event.id)}
+      on.pointerleave={bench.leave()}
     ></canvas>
-    <TrayLabels/>
+    <Overlay/>
     if @has_gpu == false { <p class="alert">"This page needs WebGPU."</p> }
   </div>
-}
-
-// An SVG fits its view box to the stage just as the camera does, so it can use the same places.
-view TrayLabels() {
-  (corner, size) = (layout.top_left.to_f64(), layout.size.to_f64())
-
-  <svg viewBox="{corner.x} {corner.y} {size.x} {size.y}">
-    for section in session.sections key section.grade {
-      <text
-        x={F64(section.left + section.width() / 2.0)}
-        y={F64(layout.tray_label_y)}
-        text-anchor="middle"
-      >
-        if section.width() >= 6.0 {
-          "{section.grade.title} {section.beans.size}"
-        } else {
-          "{section.beans.size}"
-        }
-      </text>
-    }
-  </svg>
 }

@@ -62,6 +62,7 @@ view Buttons() {
       class="icon ghost"
       aria-label="Pause"
       data-tip="Pause"
+      data-tip-keys="P"
       aria-pressed={session.is_paused}
       on.click={session.toggle_pause()}
     >
@@ -71,6 +72,7 @@ view Buttons() {
       class="icon ghost"
       aria-label="Fast forward"
       data-tip="Fast forward"
+      data-tip-keys="F"
       aria-pressed={session.is_fast}
       on.click={session.toggle_fast()}
     >

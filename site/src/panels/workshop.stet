@@ -1,14 +1,113 @@
 // The tools for shaping the chamber.
+import icons { Icon }
+import ../bench
+import ../chamber { Jet }
 import ../designs { Design }
+import ../gesture { Tool }
 import ../session
 
 pub view Workshop() {
   <section aria-label="Chamber">
-    <h2>"Chamber"</h2>
-    <div class="designs" role="group" aria-label="Start from">
-      for design in Design.all {
-        <button class="small" on.click={session.start_from(design)}>{design.title}</button>
+    <div class="heading">
+      <h2>"Chamber"</h2>
+      <Edits/>
+    </div>
+    <div class="segmented tools" role="group" aria-label="Tool">
+      for tool in Tool.all {
+        <button aria-pressed={bench.tool == tool} on.click={bench.pick(tool)}>
+          <ToolIcon tool={tool}/>{tool.title}
+        </button>
       }
     </div>
+    <p class="hint">{bench.tool.hint}</p>
+    if bench.tool == :jets and session.setup.chamber.jets.get(bench.chosen_jet) is some(jet) {
+      <JetSettings k={bench.chosen_jet} jet={jet}/>
+    }
+    <div class="choice">
+      <span>"Start a batch in"</span>
+      <div class="designs" role="group" aria-label="Start a batch in">
+        for design in Design.all {
+          <button class="small" on.click={bench.start_from(design)}>{design.title}</button>
+        }
+      </div>
+    </div>
   </section>
+}
+
+view ToolIcon(tool: Tool) {
+  match tool {
+    :pen => <Icon name={icons.pencil}/>
+    :ruler => <Icon name={icons.ruler}/>
+    :eraser => <Icon name={icons.eraser}/>
+    :jets => <Icon name={icons.wind}/>
+  }
+}
+
+view Edits() {
+  <div class="buttons">
+    <button
+      class="icon ghost small"
+      aria-label="Mirror"
+      data-tip="Draw on both sides at once"
+      aria-pressed={bench.is_mirrored}
+      on.click={bench.toggle_mirror()}
+    >
+      <Icon name={icons.flip_horizontal_2}/>
+    </button>
+    <button
+      class="icon ghost small"
+      aria-label="Undo"
+      data-tip="Undo"
+      disabled={not bench.can_undo}
+      on.click={bench.undo_change()}
+    >
+      <Icon name={icons.undo_2}/>
+    </button>
+    <button
+      class="icon ghost small"
+      aria-label="Clear the walls"
+      data-tip="Clear the walls"
+      on.click={bench.clear_walls()}
+    >
+      <Icon name={icons.trash_2}/>
+    </button>
+  </div>
+}
+
+view JetSettings(k: Int, jet: Jet) {
+  <div class="jet" role="group" aria-label="Jet">
+    <label class="slider">
+      <span>"Valve"</span>
+      <output>"{jet.strength}%"</output>
+      <input
+        type="range"
+        aria-label="Valve"
+        min="0"
+        max="100"
+        step="1"
+        value={jet.strength}
+        on.input={bench.set_jet(k, Jet { ..jet, strength: value })}
+      />
+    </label>
+    <label class="slider">
+      <span>"Aim"</span>
+      <output>"{jet.aim}°"</output>
+      <input
+        type="range"
+        aria-label="Aim"
+        min={-chamber.widest_aim}
+        max={chamber.widest_aim}
+        value={jet.aim}
+        on.input={bench.set_jet(k, Jet { ..jet, aim: value })}
+      />
+    </label>
+    <button
+      class="small"
+      on.click={bench.choose_jet((k + 1) % session.setup.chamber.jets.size)}
+      disabled={session.setup.chamber.jets.size == 1}
+    >
+      "Next jet"
+    </button>
+    <button class="small" on.click={bench.remove_jet(k)}>"Remove jet"</button>
+  </div>
 }

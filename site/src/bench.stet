@@ -1,0 +1,93 @@
+// The state of the workbench: the tool in hand, what it's doing, and what can be undone.
+import extra/undo
+import ./board
+import ./chamber { Chamber, Jet, Point }
+import ./designs { Design }
+import ./gesture { Gesture, Tool }
+import ./session
+
+pub var tool = Tool.pen
+pub var is_mirrored = false
+pub var pointer: Point? = none
+pub var chosen_jet = 0
+
+// Only the pointer that began a gesture can go on with it.
+data Held { pointer_id: Int, gesture: Gesture, before: Chamber }
+
+var held: Held? = none
+var is_sliding = false
+var history = undo.History<Chamber>.new(max_steps: 50)
+
+pub live can_undo = @history.can_undo()
+
+pub fn pick(next: Tool) { @tool = next }
+pub fn toggle_mirror() { @is_mirrored = not @is_mirrored }
+pub fn choose_jet(k: Int) { @chosen_jet = k }
+
+pub fn press(pointer_id: Int, at: Point) {
+  if @held is not none or not board.is_near(at.x, at.y) { return }
+  before = session.setup.chamber
+  var built = before
+  gesture = Gesture.begin(@tool, at, edit built) else return
+  @chosen_jet = gesture.jet() else @chosen_jet
+  @held = Held { pointer_id, gesture, before }
+  session.set_chamber(built)
+  move(pointer_id, at)
+}
+
+pub fn move(pointer_id: Int, to: Point) {
+  @pointer = to
+  if edit @held is some(hand) and hand.pointer_id == pointer_id {
+    var built = session.setup.chamber
+    hand.gesture.drag(to, @is_mirrored, edit built)
+    session.set_chamber(built)
+  }
+}
+
+pub fn release(pointer_id: Int) {
+  if @held?.pointer_id == pointer_id { let_go() }
+}
+
+pub fn leave() { @pointer = none }
+
+// Every other change to the chamber does this first, since it could remove the jet that's held.
+fn let_go() {
+  @is_sliding = false
+  hand = @held.take() else return
+  if hand.before != session.setup.chamber { @history.record(hand.before) }
+}
+
+fn change(make_change: fn(edit Chamber)) {
+  let_go()
+  var built = session.setup.chamber
+  @history.change(edit built, make_change)
+  session.set_chamber(built)
+  @chosen_jet = @chosen_jet.clamp(0, max(built.jets.size - 1, 0))
+}
+
+pub fn undo_change() {
+  let_go()
+  var built = session.setup.chamber
+  @history.undo(edit built)
+  session.set_chamber(built)
+  @chosen_jet = 0
+}
+
+pub fn start_from(design: Design) {
+  change((edit built) => built = design.chamber())
+  session.start_from(design)
+}
+
+pub fn clear_walls() { change((edit built) => built = Chamber { jets: built.jets }) }
+pub fn remove_jet(k: Int) { change((edit built) => _ = built.jets.remove(k)) }
+
+// A slider sends many small changes, which are undone as one.
+pub fn set_jet(k: Int, jet: Jet) {
+  was_sliding = @is_sliding
+  let_go()
+  var built = session.setup.chamber
+  if not was_sliding { @history.record(built) }
+  built.jets[k] = jet
+  session.set_chamber(built)
+  @is_sliding = true
+}

@@ -1,0 +1,93 @@
+// What a press and a drag do to the chamber.
+import vectors { vec2 }
+import ./chamber { Chamber, Jet, Point }
+
+pub table Tool | title: Str | hint: Str {
+  pen          | "Draw"     | "Drag in the window to draw a wall."
+  ruler        | "Line"     | "Drag out a straight wall. Steep ones keep beans sliding."
+  eraser       | "Erase"    | "Drag over a wall to rub it out."
+  jets         | "Jets"     | "Drag a jet to move it, or its knob to aim it. Press elsewhere to add one."
+}
+
+pub type Gesture =
+  | drawing(last: Point)
+  | ruling(start: Point, before: Chamber)
+  | erasing(last: Point)
+  | moving(jet: Int, grip: Point)
+  | aiming(jet: Int)
+
+// A jet's knob is further from its mouth the further its valve is open.
+const shortest_reach = 3.0
+const longest_reach = 11.0
+const grab_radius = 3.0
+
+pub fn knob_of(jet: Jet) -> Point {
+  reach = shortest_reach + (longest_reach - shortest_reach) * F64(jet.strength) / 100.0
+  jet.mouth() + jet.direction() * reach
+}
+
+fn with_knob_at(jet: Jet, knob: Point) -> Jet {
+  offset = knob - jet.mouth()
+  opening = (offset.length() - shortest_reach) / (longest_reach - shortest_reach)
+  degrees = offset.x.atan2(-offset.y).to_degrees().round()
+  Jet {
+    ..jet,
+    aim: degrees.to_int_clamped(-chamber.widest_aim, chamber.widest_aim),
+    strength: (opening * 100.0).round().to_int_clamped(0, 100),
+  }
+}
+
+// Starts a gesture, unless there's nothing for the tool to do there.
+pub fn Gesture.begin(tool: Tool, at: Point, edit built: Chamber) -> Gesture? {
+  match tool {
+    :pen => :drawing(at)
+    :ruler => :ruling(at, built)
+    :eraser => :erasing(at)
+    :jets => grab_jet(at, edit built)
+  }
+}
+
+fn grab_jet(at: Point, edit built: Chamber) -> Gesture? {
+  for k, jet in built.jets {
+    to_knob = (knob_of(jet) - at).length()
+    to_body = (jet.mouth() + vec2(0.0, 1.0) - at).length()
+    if min(to_knob, to_body) > grab_radius { continue }
+    return if to_knob < to_body { :aiming(k) } else { :moving(k, jet.mouth() - at) }
+  }
+
+  if built.jets.size == chamber.most_jets { return none }
+  built.jets.push(Jet { column: 30, row: 30, strength: 60 })
+  :moving(built.jets.size - 1, vec2(0.0, -1.0))
+}
+
+// With `is_mirrored`, whatever is done to the walls is also done to their reflection.
+pub fn Gesture.drag(edit self, to: Point, is_mirrored: Bool, edit built: Chamber) {
+  match self {
+    :drawing(last) => {
+      for (from, end) in strokes(last, to, is_mirrored) { built.draw(from, end) }
+      self = :drawing(to)
+    }
+    :ruling(start, before) => {
+      built = copy before
+      for (from, end) in strokes(start, to, is_mirrored) { built.draw(from, end) }
+    }
+    :erasing(last) => {
+      for (from, end) in strokes(last, to, is_mirrored) { built.erase(from, end) }
+      self = :erasing(to)
+    }
+    :moving(k, grip) => built.jets[k] = built.jets[k].moved_to(to + grip)
+    :aiming(k) => built.jets[k] = with_knob_at(built.jets[k], to)
+  }
+}
+
+fn strokes(from: Point, to: Point, is_mirrored: Bool) -> List<(Point, Point)> {
+  if not is_mirrored { return [(from, to)] }
+  [(from, to), (chamber.reflection(from), chamber.reflection(to))]
+}
+
+pub fn Gesture.jet(self) -> Int? {
+  match self {
+    :moving(k, _) | :aiming(k) => k
+    else => none
+  }
+}

@@ -1,0 +1,44 @@
+import ./board
+
+fn stroke(edit built: Chamber, tool: Tool, path: [(F64, F64)], is_mirrored: Bool = false) {
+  var gesture = Gesture.begin(tool, vec2(path[0].0, path[0].1), edit built) else return
+  for (x, y) in path { gesture.drag(vec2(x, y), is_mirrored, edit built) }
+}
+
+fn is_wall(built: Chamber, column: Int, row: Int) -> Bool {
+  built.solids()[board.cell_at(column, row)]
+}
+
+const corner = [(10.0, 10.0), (10.0, 30.0), (20.0, 30.0)]
+
+test "the pen follows the pointer, and the ruler joins only its ends" {
+  var drawn = Chamber {}, ruled = Chamber {}
+  stroke(edit drawn, :pen, corner)
+  stroke(edit ruled, :ruler, corner)
+  expect is_wall(drawn, 10, 25) and is_wall(drawn, 13, 30) and not is_wall(drawn, 15, 20)
+  expect is_wall(ruled, 15, 20) and not is_wall(ruled, 10, 25)
+}
+
+test "a mirrored stroke is drawn and erased on both sides" {
+  var built = Chamber {}
+  stroke(edit built, :pen, corner, is_mirrored: true)
+  expect is_wall(built, 13, 30) and is_wall(built, 47, 30)
+  stroke(edit built, :eraser, corner, is_mirrored: true)
+  expect not built.solids().has(true)
+}
+
+test "a jet is added, moved and aimed" {
+  var built = Chamber {}
+  stroke(edit built, :jets, [(20.5, 41.0)])
+  expect built.jets == [Jet { column: 20, row: 40, strength: 60 }]
+  stroke(edit built, :jets, [(21.5, 41.0), (31.5, 46.0)])
+  expect built.jets == [Jet { column: 30, row: 45, strength: 60 }]
+  stroke(edit built, :jets, [(30.5, 37.0), (34.0, 38.94)])
+  expect built.jets == [Jet { column: 30, row: 45, aim: 30, strength: 50 }]
+}
+
+test "there's a limit to the number of jets" {
+  var built = Chamber {}
+  for k in 0..6 { stroke(edit built, :jets, [(5.0 + F64(k) * 9.0, 40.0)]) }
+  expect built.jets.size == 4
+}

@@ -1,0 +1,57 @@
+// The labels and guides that lie over the canvas.
+import ./bench
+import ./board
+import ./chamber { Jet, Point }
+import ./gesture
+import ./layout
+import ./session
+
+// An SVG fits its view box to the stage just as the camera does, so it can use the same places.
+pub view Overlay() {
+  (corner, size) = (layout.top_left.to_f64(), layout.size.to_f64())
+
+  <svg viewBox="{corner.x} {corner.y} {size.x} {size.y}">
+    <TrayLabels/>
+    if bench.tool == :jets {
+      for k, jet in session.setup.chamber.jets key k {
+        <Handle jet={jet} is_chosen={k == bench.chosen_jet}/>
+      }
+    } else if bench.pointer is some(at) and board.is_near(at.x, at.y) {
+      <line class="limit" x1="0" x2={board.columns} y1={chamber.first_row} y2={chamber.first_row}/>
+      <Brush at={at}/>
+      if bench.is_mirrored { <Brush at={chamber.reflection(at)}/> }
+    }
+  </svg>
+}
+
+view TrayLabels() {
+  for section in session.sections key section.grade {
+    <text
+      x={F64(section.left + section.width() / 2.0)}
+      y={F64(layout.tray_label_y)}
+      text-anchor="middle"
+    >
+      if section.width() >= 6.0 {
+        "{section.grade.title} {section.beans.size}"
+      } else {
+        "{section.beans.size}"
+      }
+    </text>
+  }
+}
+
+view Brush(at: Point) {
+  radius = if bench.tool == :eraser { chamber.eraser_radius } else { chamber.wall_radius }
+
+  <circle class="brush" cx={at.x} cy={at.y} r={radius}/>
+}
+
+view Handle(jet: Jet, is_chosen: Bool) {
+  (mouth, knob) = (jet.mouth(), gesture.knob_of(jet))
+
+  <g class="handle" class.chosen={is_chosen}>
+    <rect x={mouth.x - 3.3} y={mouth.y - 0.5} width="6.6" height="3.2" rx="0.7"/>
+    <line x1={mouth.x} y1={mouth.y - 0.5} x2={knob.x} y2={knob.y}/>
+    <circle cx={knob.x} cy={knob.y} r="1"/>
+  </g>
+}
