@@ -77,6 +77,8 @@ figure text { font-size: 9.5px; fill: #ab9c8d; }
 figure polyline { fill: none; stroke-width: 2; stroke-linejoin: round; }
 figure .band { fill: #e8873a55; }
 figure .middle { stroke: #ffb661; }
+polyline.followed { stroke: #89edff; stroke-width: 1.5; }
+p.followed { margin: 6px 0 0; font-size: 12.5px; font-variant-numeric: tabular-nums; color: #89edff; }
 figure .linen { background: #e6dcc8; }
 .linen line { stroke: #a8987e; }
 .linen text { fill: #5c4d3e; }

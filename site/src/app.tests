@@ -1,7 +1,7 @@
 import test_tabs { css, open_tab, role, wait }
 import ./looking {
-  color_at, count_along, develop, drag, is_copper, is_enamel, is_linen, is_raw_bean, is_steel,
-  open_roaster,
+  color_at, count_along, develop, drag, is_copper, is_enamel, is_ink, is_linen, is_raw_bean,
+  is_steel, open_roaster,
 }
 
 with test_tabs
@@ -157,4 +157,25 @@ test "undoing in the middle of a drag lets go of the jet" {
   tab.point_at(css("canvas"), 120.0, 320.0)
   tab.pointer_up()
   expect tab.count(css(".handle")) == 1
+}
+
+test "a followed bean is shown close up, with its own curve" {
+  set_time_limit(2m)
+  tab = open_roaster()
+  wait(4s)
+  tab.click("Pause")
+  tab.click("Follow")
+  drag(tab, [(30.0, 40.0)])
+  develop(tab)
+  expect count_along(tab, (5.5, 46.0), (8.5, 46.0), is_raw_bean) >= 9
+  expect tab.has_text(css("p.followed"), ": pale, ") and tab.count(css("polyline.followed")) == 1
+
+  // The ring is over a cell from the middle of the bean, which is within a cell of the press.
+  expect count_along(tab, (30.0, 37.5), (30.0, 40.0), is_ink)
+      + count_along(tab, (30.0, 40.1), (30.0, 42.6), is_ink)
+    >= 1
+
+  drag(tab, [(3.0, 10.0)])
+  develop(tab)
+  expect is_enamel(color_at(tab, 7.0, 46.0)) and tab.count(css(".followed")) == 0
 }

@@ -25,6 +25,7 @@ pub fn toggle_mirror() { @is_mirrored = not @is_mirrored }
 pub fn choose_jet(k: Int) { @chosen_jet = k }
 
 pub fn press(pointer_id: Int, at: Point) {
+  if @tool == :lens { session.follow_bean_at(at) }
   if @held is not none or not board.is_near(at.x, at.y) { return }
   before = session.setup.chamber
   var built = before

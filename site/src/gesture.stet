@@ -7,6 +7,7 @@ pub table Tool | title: Str | hint: Str {
   ruler        | "Line"     | "Drag out a straight wall. Steep ones keep beans sliding."
   eraser       | "Erase"    | "Drag over a wall to rub it out."
   jets         | "Jets"     | "Drag a jet to move it, or its knob to aim it. Press elsewhere to add one."
+  lens         | "Follow"   | "Press a bean, even on the tray, to see its path and its own heat history."
 }
 
 pub type Gesture =
@@ -44,6 +45,7 @@ pub fn Gesture.begin(tool: Tool, at: Point, edit built: Chamber) -> Gesture? {
     :ruler => :ruling(at, built)
     :eraser => :erasing(at)
     :jets => grab_jet(at, edit built)
+    :lens => none
   }
 }
 

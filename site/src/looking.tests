@@ -58,3 +58,4 @@ pub fn is_enamel(color: TestColor) -> Bool { color.b > color.r + 15 and color.b 
 pub fn is_linen(color: TestColor) -> Bool { color.r > color.g > color.b > 140 }
 pub fn is_copper(color: TestColor) -> Bool { color.r > color.g + 25 and color.g > color.b }
 pub fn is_steel(color: TestColor) -> Bool { color.r > 110 and (color.r - color.b).abs() < 25 }
+pub fn is_ink(color: TestColor) -> Bool { color.b > 200 and color.b > color.r + 50 }

@@ -16,7 +16,7 @@ pub view Overlay() {
       for k, jet in session.setup.chamber.jets key k {
         <Handle jet={jet} is_chosen={k == bench.chosen_jet}/>
       }
-    } else if bench.pointer is some(at) and board.is_near(at.x, at.y) {
+    } else if bench.tool != :lens and bench.pointer is some(at) and board.is_near(at.x, at.y) {
       <line class="limit" x1="0" x2={board.columns} y1={chamber.first_row} y2={chamber.first_row}/>
       <Brush at={at}/>
       if bench.is_mirrored { <Brush at={chamber.reflection(at)}/> }

@@ -1,5 +1,7 @@
 // The page's state: the player's settings, and the batch that's in the roaster.
-import ./chamber { Chamber, Percent }
+import ./batch { BeanId }
+import ./bean { Bean }
+import ./chamber { Chamber, Percent, Point }
 import ./cupping { Cupping }
 import ./designs { Design }
 import ./grade { Grade }
@@ -16,10 +18,13 @@ pub var best_score = 0
 pub var is_paused = false
 pub var is_fast = false
 
+pub data Followed { id: BeanId, bean: Bean }
+
 // The panels show these, which change a few times a second, and not the world itself.
 pub var report = @world.report()
 pub var entries = List<Entry>()
 pub var sections = List<Section>()
+pub var followed: Followed? = none
 const steps_between_reports = 15
 
 pub live is_roasting = @report.phase is :loading | :roasting
@@ -33,6 +38,7 @@ fn publish() {
   @report = @world.report()
   @entries = @world.journal.entries
   @sections = tray.sections(@world.roaster.batch)
+  @followed = @world.followed.map(id => Followed { id, bean: @world.roaster.batch.beans[id] })
   if @report.phase == :done and @judged is none { judge() }
 }
 
@@ -48,6 +54,11 @@ pub fn set_heat(celsius: Celsius) { @setup.celsius = celsius }
 pub fn set_goal(goal: Grade?) { @setup.goal = goal }
 pub fn toggle_pause() { @is_paused = not @is_paused }
 pub fn toggle_fast() { @is_fast = not @is_fast }
+
+pub fn follow_bean_at(at: Point) {
+  @world.follow_bean_at(at.to_f32())
+  publish()
+}
 
 pub fn drop_batch() {
   @world.drop_batch()

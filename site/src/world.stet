@@ -1,17 +1,24 @@
 // One batch in the roaster, with all that's kept to show it. None of it is on the GPU, so a roast
 // outlasts the loss of one.
+import shading { Vec2 }
+import ./batch { BeanId }
 import ./figures { Figure }
 import ./journal { Journal }
 import ./report { Report }
 import ./roaster { Roaster, Setup }
 
+const longest_trail = 240
+
 // `solidity` is how much of the chamber shows. It fades while the batch is dropped through it.
+// `trail` is where the followed bean has lately been.
 pub type World {
   pub readonly roaster: Roaster,
   pub readonly figures: List<Figure>,
   pub readonly journal: Journal = Journal(),
   pub readonly solidity: F32 = 1.0,
   pub readonly steps: Int = 0,
+  pub readonly followed: BeanId? = none,
+  pub readonly trail: List<Vec2> = [],
 }
 
 pub fn World.new(seed: u32) -> World {
@@ -25,6 +32,18 @@ pub fn World.step(edit self, setup: Setup) {
   figures.follow(edit @figures, @roaster.batch)
   @solidity += ((if @roaster.phase == :dropping { 0.12 } else { 1.0 }) - @solidity) * 0.12
   @steps += 1
+  if @followed is some(id) and @steps % 2 == 0 {
+    @trail.push(@figures[id].at)
+    if @trail.size > longest_trail { @trail.remove(0) }
+  }
+}
+
+// Follows the bean that's nearest to this point, or none if there's none near.
+pub fn World.follow_bean_at(edit self, at: Vec2) {
+  distances = @figures.map(figure => (figure.at - at).length())
+  nearest = distances.min() else return
+  @followed = if nearest < 3.0 { distances.find(nearest) } else { none }
+  @trail.clear()
 }
 
 pub fn World.drop_batch(edit self) { @roaster.drop_batch() }

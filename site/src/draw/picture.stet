@@ -3,11 +3,13 @@ import browser
 import gpu
 import graphics as g
 import shading { Quad, black }
+import ../batch { BeanId }
 import ../layout { board_size }
 import ../roaster { Setup }
 import ../world { World }
 import ./beans { Sprite }
 import ./chamber { Nozzle }
+import ./lens
 import ./machine
 import ./shapes { Look }
 import ./threads { Mote }
@@ -36,6 +38,9 @@ pub fn Picture.draw(edit self, world: World, setup: Setup, canvas: HTMLCanvasEle
     threads.draw(edit pass, @motes, air, look)
     draw_chamber(edit pass, world, setup, look)
     draw_beans(edit pass, world, air, look)
+    if world.followed is some(id) {
+      lens.draw(edit pass, sprite_of(world, id), world.trail, look)
+    }
   })
 }
 
@@ -58,14 +63,15 @@ fn draw_chamber(edit pass: g.RenderPass, world: World, setup: Setup, look: Look)
 }
 
 fn draw_beans(edit pass: g.RenderPass, world: World, air: g.Grid<Breath>, look: Look) {
-  sprites = List.filled_by(
-    world.figures.size,
-    id => Sprite.of(world.roaster.batch.beans[id], world.figures[id]),
-  )
+  sprites = List.filled_by(batch.size, id => sprite_of(world, id))
   pass.draw_quads(
     gpu.Buffer.of(sprites),
     :alpha,
     sprite => sprite.quad(),
     (pixel, sprite) => sprite.color_at(pixel, wind.firelight_at(air, sprite.figure.at), look),
   )
+}
+
+fn sprite_of(world: World, id: BeanId) -> Sprite {
+  Sprite.of(world.roaster.batch.beans[id], world.figures[id])
 }

@@ -2,7 +2,7 @@
 import ../bean
 import ../grade { Grade }
 import ../journal { Entry }
-import ../session
+import ../session { Followed }
 import ../shade
 
 const width = 260.0
@@ -31,8 +31,21 @@ pub view Curve() {
       <Mark label="First crack" celsius={bean.crack_temperature / bean.degree}/>
       <polygon class="band" points={@band.join(" ")}/>
       <polyline class="middle" points={points(@entries, entry => entry.middle).join(" ")}/>
+      if session.followed is some(followed) {
+        <polyline
+          class="followed"
+          points={points(@entries, entry => entry.beans[followed.id]).join(" ")}
+        />
+      }
     </svg>
+    if session.followed is some(followed) { <p class="followed">{describe(followed)}</p> }
   </figure>
+}
+
+fn describe(followed: Followed) -> Text {
+  one = followed.bean
+  cracked = if one.has_cracked { ", cracked" } else { "" }
+  "Bean {followed.id + 1}: {Grade.of(one.color).name}{cracked}, {one.temperature / bean.degree} °C, {one.weight() / 1000} mg"
 }
 
 view Mark(label: Str, celsius: Int) {

@@ -40,6 +40,7 @@ view ToolIcon(tool: Tool) {
     :ruler => <Icon name={icons.ruler}/>
     :eraser => <Icon name={icons.eraser}/>
     :jets => <Icon name={icons.wind}/>
+    :lens => <Icon name={icons.search}/>
   }
 }
 
