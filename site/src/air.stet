@@ -199,6 +199,8 @@ pub fn Air.velocity(self, cell: Cell) -> Point {
   vec2(@across[k] + @across[k + 1], @down[k] + @down[k + width]) / 2.0
 }
 
+pub fn Air.is_solid(self, cell: Cell) -> Bool { @filling[index_of(cell)] == :solid }
+
 pub fn Air.temperature(self, cell: Cell) -> F64 { @celsius[index_of(cell)] }
 
 // The air that's passing a bean in this cell.

@@ -1,7 +1,7 @@
 import test_tabs { css, open_tab, role, wait }
 import ./looking {
-  color_at, count_along, develop, drag, is_copper, is_enamel, is_ink, is_linen, is_raw_bean,
-  is_steel, open_roaster,
+  color_at, colors_in, count_along, develop, drag, is_chaff, is_copper, is_enamel, is_ink, is_linen,
+  is_raw_bean, is_steam, is_steel, open_roaster,
 }
 
 with test_tabs
@@ -178,4 +178,32 @@ test "a followed bean is shown close up, with its own curve" {
   drag(tab, [(3.0, 10.0)])
   develop(tab)
   expect is_enamel(color_at(tab, 7.0, 46.0)) and tab.count(css(".followed")) == 0
+}
+
+test "a fierce roast steams, sheds chaff, blows out, and ends up sorted from pale to burnt" {
+  set_time_limit(8m)
+  tab = open_roaster()
+  tab.type("Heat", "350")
+  tab.type("Blower", "55")
+  tab.click("By hand")
+  wait(28s)
+  develop(tab)
+  above_bed = colors_in(tab, (22.0, 8.0), (39.0, 17.0))
+  expect above_bed.count(is_steam) >= 5 and above_bed.count(is_chaff) >= 1
+
+  tab.type("Blower", "100")
+  wait(7s)
+  develop(tab)
+  expect count_along(tab, (64.2, 5.0), (64.2, 17.0), is_copper) >= 2
+  expect tab.is_visible("Beans are blowing out. Ease off the blower.")
+
+  tab.click("Drop the batch")
+  wait(8s)
+  develop(tab)
+
+  // Linen shows between the beans, so each patch is judged by one of its darker points.
+  reds = [4.0, 46.0, 60.0].map(
+    x => colors_in(tab, (x, 64.0), (x + 2.0, 69.0), side: 4).map(color => color.r).sorted()[4]
+  )
+  expect reds[0] > reds[1] + 20 and reds[1] > reds[2] + 20 and reds[2] < 60
 }

@@ -34,9 +34,10 @@ fn Figure.glide(edit self, id: BeanId, move: Vec2) {
   @roll += move.length() * (0.5 + quirk(id).y)
 }
 
-// On the tray, a bean slides to its spot and rolls over onto its back.
+// A bean drops to the tray, slides to its spot and rolls over onto its back.
 fn Figure.settle(edit self, id: BeanId, spot: Vec2) {
-  way = spot - @at
+  is_above_tray = @at.y < layout.tray_middle.y - layout.tray_half_size.y + 1.0
+  way = if is_above_tray { vec2((spot.x - @at.x) * 0.15, 4.0) } else { spot - @at }
   @glide(id, way * min(0.09, 0.7 / max(way.length(), 0.001)))
   @roll -= (@roll - quirk(id).y * 1.6).sin() * 0.05
 }

@@ -41,6 +41,19 @@ pub fn drag(tab: BrowserTab, path: [(F64, F64)]) {
   tab.pointer_up()
 }
 
+// The colors at a grid of points, which has this many on a side.
+pub fn colors_in(
+  tab: BrowserTab,
+  from: (F64, F64),
+  to: (F64, F64),
+  side: Int = 12,
+) -> List<TestColor> {
+  List.filled_by(side * side, k => {
+    (across, down) = (F64(k % side) / F64(side - 1), F64(k / side) / F64(side - 1))
+    color_at(tab, from.0 + (to.0 - from.0) * across, from.1 + (to.1 - from.1) * down)
+  })
+}
+
 // How many of twelve points, spread along a line, have a color that passes the test.
 pub fn count_along(
   tab: BrowserTab,
@@ -59,3 +72,9 @@ pub fn is_linen(color: TestColor) -> Bool { color.r > color.g > color.b > 140 }
 pub fn is_copper(color: TestColor) -> Bool { color.r > color.g + 25 and color.g > color.b }
 pub fn is_steel(color: TestColor) -> Bool { color.r > 110 and (color.r - color.b).abs() < 25 }
 pub fn is_ink(color: TestColor) -> Bool { color.b > 200 and color.b > color.r + 50 }
+
+pub fn is_steam(color: TestColor) -> Bool {
+  color.b > 80 and color.b >= color.g and color.r > color.g
+}
+
+pub fn is_chaff(color: TestColor) -> Bool { color.r > 200 and color.g > 170 and color.b > 120 }

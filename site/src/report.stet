@@ -56,7 +56,7 @@ pub table Advice | is_warning: Bool | words: Str {
   loading        | false            | "Green beans are pouring in."
   drying         | false            | "The beans are drying. They'll get lighter as they do."
   browning       | false            | "They're browning and swelling, and the air lifts them higher."
-  cracking       | false            | "First crack! They're at their lightest now, so watch the top."
+  cracking       | false            | "First crack! They puff up as they pop, so watch the top."
   blowing_out    | true             | "Beans are blowing out. Ease off the blower."
   leaking        | true             | "Beans are falling out of the chamber. Mend or raise its walls."
   scorching      | true             | "Some beans are scorching. Give them more air, or less heat."

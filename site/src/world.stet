@@ -4,6 +4,7 @@ import shading { Vec2 }
 import ./batch { BeanId }
 import ./figures { Figure }
 import ./journal { Journal }
+import ./puffs { Puffs }
 import ./report { Report }
 import ./roaster { Roaster, Setup }
 
@@ -15,6 +16,7 @@ pub type World {
   pub readonly roaster: Roaster,
   pub readonly figures: List<Figure>,
   pub readonly journal: Journal = Journal(),
+  pub readonly puffs: Puffs = Puffs(),
   pub readonly solidity: F32 = 1.0,
   pub readonly steps: Int = 0,
   pub readonly followed: BeanId? = none,
@@ -30,6 +32,7 @@ pub fn World.step(edit self, setup: Setup) {
   @journal.record(@roaster)
   @roaster.step(setup)
   figures.follow(edit @figures, @roaster.batch)
+  @puffs.step(@roaster.batch, @figures, @roaster.air)
   @solidity += ((if @roaster.phase == :dropping { 0.12 } else { 1.0 }) - @solidity) * 0.12
   @steps += 1
   if @followed is some(id) and @steps % 2 == 0 {

@@ -1,4 +1,5 @@
 import vectors { vec2 }
+import ./puffs { Kind }
 import ./report { Advice }
 
 // Each piece of advice that a roast gives, in the order that they first come up.
@@ -37,4 +38,18 @@ test "a roast that's left on keeps a journal of bounded size, from its start" {
   for _ in 0..210 * 60 { world.step(setup) }
   seconds = world.journal.entries.map(entry => entry.second)
   expect seconds == List.filled_by(104, k => k * 2)
+}
+
+fn kinds_of_puff(world: World) -> Set<Kind> { Set.of(world.puffs.all.map(puff => puff.kind)) }
+
+test "beans steam as they dry, pop once each, and smoke as they burn" {
+  set_time_limit(2m)
+  setup = Setup { ..Setup.of(:twins), blower: 45, celsius: 350, goal: none }
+  var world = World.new(1)
+  for _ in 0..14 * 60 { world.step(setup) }
+  expect kinds_of_puff(world).has(:steam) and not kinds_of_puff(world).has(:smoke)
+
+  for _ in 0..26 * 60 { world.step(setup) }
+  expect kinds_of_puff(world).has(:smoke) and kinds_of_puff(world).has(:chaff)
+  expect world.puffs.cracks == world.report().cracked > 400
 }

@@ -13,6 +13,7 @@ import ./lens
 import ./machine
 import ./shapes { Look }
 import ./threads { Mote }
+import ./vapor
 import ./wind { Breath }
 
 // What's kept on the GPU between frames, and the world's step that it has reached.
@@ -38,6 +39,12 @@ pub fn Picture.draw(edit self, world: World, setup: Setup, canvas: HTMLCanvasEle
     threads.draw(edit pass, @motes, air, look)
     draw_chamber(edit pass, world, setup, look)
     draw_beans(edit pass, world, air, look)
+    pass.draw_quads(
+      gpu.Buffer.of(world.puffs.all),
+      :alpha,
+      puff => vapor.quad_of(puff),
+      (pixel, puff) => vapor.color_of(puff, pixel),
+    )
     if world.followed is some(id) {
       lens.draw(edit pass, sprite_of(world, id), world.trail, look)
     }

@@ -53,7 +53,7 @@ view Edits() {
       aria-pressed={bench.is_mirrored}
       on.click={bench.toggle_mirror()}
     >
-      <Icon name={icons.flip_horizontal_2}/>
+      <Icon name={icons.flip_vertical_2}/>
     </button>
     <button
       class="icon ghost small"
