@@ -81,7 +81,7 @@ test "the sliders show their settings, and a design brings its own" {
 
   tab.click("Twins")
   develop(tab)
-  expect tab.texts(css("[aria-label=Roaster] output")) == ["60%", "275 °C"]
+  expect tab.texts(css("[aria-label=Roaster] output")) == ["57%", "265 °C"]
   expect is_steel(color_at(tab, 8.0, 27.0)) and is_enamel(color_at(tab, 11.5, 25.0))
 }
 

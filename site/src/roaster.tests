@@ -14,12 +14,20 @@ fn count(roaster: Roaster, grade: Grade) -> Int {
   roaster.batch.beans.count(bean => Grade.of(bean.color) == grade)
 }
 
-test "the ready-made chambers circulate a batch, and drop it at a medium roast" {
+test "the well-made chambers circulate a batch, and drop it at a medium roast" {
   set_time_limit(2m)
-  roaster = roast(Setup.of(each(Design.fountain, Design.twins)), 90)
+  roaster =
+    roast(Setup.of(each(Design.fountain, Design.twins, Design.chimney, Design.triplets)), 90)
   expect roaster.phase == :done
   expect count(roaster, :medium) > batch.size / 2
   expect count(roaster, :burnt) < batch.size / 50
+}
+
+test "every ready-made chamber catches a whole batch, and holds it at first" {
+  set_time_limit(2m)
+  for design in Design.all {
+    expect roast(Setup.of(design), 12).batch.census().chamber == batch.size
+  }
 }
 
 test "a blower that holds raw beans in blows them out once they've dried" {
