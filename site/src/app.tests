@@ -1,4 +1,4 @@
-import test_tabs { css, open_tab, role, wait }
+import test_tabs { becomes_true, css, open_tab, role, wait }
 import ./looking {
   color_at, colors_in, count_along, develop, drag, is_chaff, is_copper, is_enamel, is_ink, is_linen,
   is_raw_bean, is_steam, is_steel, open_roaster,
@@ -206,4 +206,28 @@ test "a fierce roast steams, sheds chaff, blows out, and ends up sorted from pal
     x => colors_in(tab, (x, 64.0), (x + 2.0, 69.0), side: 4).map(color => color.r).sorted()[4]
   )
   expect reds[0] > reds[1] + 20 and reds[1] > reds[2] + 20 and reds[2] < 60
+}
+
+test "left alone, the page moves on to the next chamber, but not once the player has taken over" {
+  set_time_limit(4m)
+  tab = open_roaster()
+  tab.click("Drop the batch")
+  expect becomes_true(20s, () => tab.is_visible("Batch 2"))
+  expect tab.value("Blower") == "57"
+
+  tab.type("Heat", "300")
+  tab.click("Drop the batch")
+  wait(20s)
+  expect tab.is_visible("Batch 2") and tab.is_visible("New batch")
+}
+
+test "a roast outlasts the loss of the GPU" {
+  set_time_limit(2m)
+  tab = open_roaster()
+  wait(4s)
+  tab.lose_gpu(missing_for: 1s)
+  wait(2500ms)
+  develop(tab)
+  expect count_along(tab, (26.0, 38.0), (35.0, 38.0), is_raw_bean) >= 4
+  expect tab.texts(css("dd"))[3..] == ["480", "0", "0"]
 }

@@ -18,6 +18,10 @@ pub var best_score = 0
 pub var is_paused = false
 pub var is_fast = false
 
+// The design that a tour has reached. The tour ends when the player changes a setting or a wall.
+var touring: Design? = :fountain
+const longest_toured_seconds = 80
+
 pub data Followed { id: BeanId, bean: Bean }
 
 // The panels show these, which change a few times a second, and not the world itself.
@@ -32,6 +36,9 @@ pub live is_roasting = @report.phase is :loading | :roasting
 pub fn step() {
   @world.step(@setup)
   if @world.steps % steps_between_reports == 0 { publish() }
+
+  // A bad chamber may never reach its goal, and a tour shouldn't wait for it.
+  if @touring is not none and @report.seconds >= longest_toured_seconds { @world.drop_batch() }
 }
 
 fn publish() {
@@ -48,10 +55,19 @@ fn judge() {
   @best_score = max(@best_score, result.score)
 }
 
-pub fn set_chamber(take built: Chamber) { @setup.chamber = built }
-pub fn set_blower(blower: Percent) { @setup.blower = blower }
-pub fn set_heat(celsius: Celsius) { @setup.celsius = celsius }
-pub fn set_goal(goal: Grade?) { @setup.goal = goal }
+fn adjust(change: fn(edit Setup)) {
+  change(edit @setup)
+  @touring = none
+}
+
+pub fn set_chamber(take built: Chamber) {
+  @setup.chamber = built
+  @touring = none
+}
+
+pub fn set_blower(blower: Percent) { adjust((edit it) => it.blower = blower) }
+pub fn set_heat(celsius: Celsius) { adjust((edit it) => it.celsius = celsius) }
+pub fn set_goal(goal: Grade?) { adjust((edit it) => it.goal = goal) }
 pub fn toggle_pause() { @is_paused = not @is_paused }
 pub fn toggle_fast() { @is_fast = not @is_fast }
 
@@ -77,4 +93,14 @@ pub fn new_batch() {
 pub fn start_from(design: Design) {
   @setup = Setup { ..Setup.of(design), goal: @setup.goal }
   new_batch()
+}
+
+// Left alone, the page shows the tray for a while and then roasts in the next chamber.
+task tour {
+  run while @judged is not none and not @is_paused and @touring is some(design)
+
+  await sleep(10s)
+  next = Design.all[(Int(design) + 1) % Design.all.size]
+  start_from(next)
+  @touring = next
 }
