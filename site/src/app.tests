@@ -186,6 +186,8 @@ test "a fierce roast steams, sheds chaff, blows out, and ends up sorted from pal
   tab.type("Heat", "350")
   tab.type("Blower", "55")
   tab.click("By hand")
+  tab.click("Sound")
+  expect tab.attribute("Sound", "aria-pressed") == "true"
   wait(28s)
   develop(tab)
   above_bed = colors_in(tab, (22.0, 8.0), (39.0, 17.0))

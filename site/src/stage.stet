@@ -10,6 +10,7 @@ import ./layout
 import ./overlay { Overlay }
 import ./roaster
 import ./session
+import ./sound
 
 const step_ms = 1000.0 / F64(roaster.steps_a_second)
 const fast_pace = 3.0
@@ -44,11 +45,13 @@ task play {
     pace = if session.is_paused { 0.0 } else if session.is_fast { fast_pace } else { 1.0 }
     steps_due = min(steps_due + (now - last_frame) / step_ms * pace, most_steps)
     last_frame = now
+    cracks = session.world.puffs.cracks
     while steps_due >= 1.0 {
       session.step()
       steps_due -= 1.0
     }
 
+    sound.crackle(session.world.puffs.cracks - cracks)
     graphics.resize_to_display(canvas)
     picture.draw(session.world, session.setup, canvas)
   }

@@ -3,6 +3,7 @@ import icons { Icon }
 import ../grade { Grade }
 import ../roaster
 import ../session
+import ../sound
 
 const goals: List<Grade> = [:light, :medium, :dark]
 
@@ -77,6 +78,15 @@ view Buttons() {
       on.click={session.toggle_fast()}
     >
       <Icon name={icons.fast_forward}/>
+    </button>
+    <button
+      class="icon ghost"
+      aria-label="Sound"
+      data-tip="Hear the beans crack"
+      aria-pressed={sound.is_on}
+      on.click={sound.toggle()}
+    >
+      <Icon name={if sound.is_on { icons.volume_2 } else { icons.volume_x }}/>
     </button>
   </div>
 }
