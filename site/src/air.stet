@@ -144,10 +144,13 @@ fn sample(grid: [F64], x: F64, y: F64) -> F64 {
 }
 
 fn Air.blow(edit self, blast: Blast) {
+  // A fan that's winding down never quite reaches zero.
+  if blast.speed < 0.01 { return }
+
   (jet, velocity) = (blast.jet, blast.jet.direction() * blast.speed)
   for column in jet.column - chamber.jet_half_width..=jet.column + chamber.jet_half_width {
     (mouth, above) = (index(column, jet.row), index(column, jet.row - 1))
-    if @filling[above] == :solid or blast.speed == 0.0 { continue }
+    if @filling[above] == :solid { continue }
     @down[mouth] = velocity.y
     @down[above] = velocity.y * @ease_down[above]
     @across[above] = velocity.x * @ease_across[above]

@@ -62,7 +62,6 @@ fn Roaster.filling(self, solids: Field<Bool>) -> Field<Filling> {
 }
 
 fn Roaster.blasts(self, setup: Setup) -> List<Blast> {
-  if @fan == 0.0 { return [] }
   setup.chamber.jets.map(jet => Blast {
     jet,
     speed: top_jet_speed * @fan * F64(jet.strength) / 100.0,

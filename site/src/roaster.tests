@@ -1,3 +1,5 @@
+import vectors { vec2 }
+
 fn run(edit roaster: Roaster, setup: Setup, seconds: Int) {
   for _ in 0..seconds * steps_a_second {
     if roaster.phase != :done { roaster.step(setup) }
@@ -65,5 +67,36 @@ test "a drop empties even a chamber that's been filled in solid" {
   run(edit roaster, setup, 1)
   roaster.drop_batch()
   run(edit roaster, setup, 8)
+  expect roaster.phase == :done
+}
+
+test "a blower that's turned off stops heating the beans on the jet" {
+  var setup = Setup.of(:fountain), roaster = roast(setup, 6)
+  setup.blower = 0
+  run(edit roaster, setup, 8)
+  expect roaster.air.temperature(board.cell_at(30, 49)) < 150.0
+}
+
+data Scribble { from: (board.Column, board.Row), to: (board.Column, board.Row) }
+type Scribbles = List<Scribble> where it.size <= 8
+
+test "in any chamber, the air stays sane and a drop brings every bean to the tray" (
+  scribbles: Scribbles,
+  jets: chamber.Jets,
+) {
+  set_time_limit(10m)
+  var setup = Setup { ..Setup.of(:bucket), blower: 100, celsius: hottest }
+  setup.chamber.jets.append(jets[..min(jets.size, 3)])
+  for Scribble { from, to } in scribbles {
+    setup.chamber.draw(vec2(F64(from.0), F64(from.1)), vec2(F64(to.0), F64(to.1)))
+  }
+
+  var roaster = roast(setup, 5)
+  expect every cell in 0..board.cell_count {
+    roaster.air.velocity(cell).length() < 30.0 and 19.0 < roaster.air.temperature(cell) < 351.0
+  }
+
+  roaster.drop_batch()
+  run(edit roaster, setup, 12)
   expect roaster.phase == :done
 }
