@@ -1,7 +1,7 @@
 import test_tabs { becomes_true, css, open_tab, role, wait }
 import ./looking {
   color_at, colors_in, count_along, develop, drag, is_chaff, is_copper, is_enamel, is_ink, is_linen,
-  is_raw_bean, is_steam, is_steel, open_roaster,
+  is_raw_bean, is_steam, is_steel, open_roaster, pixel_of,
 }
 
 with test_tabs
@@ -232,4 +232,27 @@ test "a roast outlasts the loss of the GPU" {
   develop(tab)
   expect count_along(tab, (26.0, 38.0), (35.0, 38.0), is_raw_bean) >= 4
   expect tab.texts(css("dd"))[3..] == ["480", "0", "0"]
+}
+
+test "a second finger doesn't disturb the wall that the first is drawing" {
+  set_time_limit(2m)
+  tab = open_roaster(has_touch_screen: true)
+  (start, end, other) =
+    (pixel_of(tab, 4.0, 30.0), pixel_of(tab, 4.0, 48.0), pixel_of(tab, 56.0, 40.0))
+  tab.finger_down(css("canvas"), start.0, start.1)
+  tab.finger_down(css("canvas"), other.0, other.1, finger: 2)
+  tab.finger_move(css("canvas"), other.0, other.1 + 20.0, finger: 2)
+  tab.finger_up(finger: 2)
+  tab.finger_move(css("canvas"), end.0, end.1)
+  tab.finger_up()
+  develop(tab)
+  expect is_steel(color_at(tab, 4.0, 44.0)) and is_enamel(color_at(tab, 56.0, 41.0))
+}
+
+test "the page fits a phone" {
+  set_time_limit(2m)
+  tab = open_roaster()
+  tab.resize(390, 800)
+  expect not tab.overflows_horizontally(css("html"))
+  expect tab.bounding_box(css("canvas")).width == 390.0
 }

@@ -107,6 +107,13 @@ pub fn Batch.step(edit self, walls: Field<Bool>, gusts: Field<Gust>) {
 
   claim every id in 0..size { @beans[id].color >= (old @beans)[id].color }
 
+  // However lift is worked out, no bean climbs unless some air is moving upward.
+  claim if gusts.all(gust => gust.up <= 0) {
+    every id in 0..size {
+      if (old @places)[id] is :chamber(body) { not has_risen(body, @places[id]) }
+    }
+  }
+
   for id in 0..size {
     invariant every done in 0..id {
       moves_fairly((old @beans)[done], (old @places)[done], @places[done], walls, gusts)
@@ -196,10 +203,14 @@ pub data Census { chamber: Int, chute: Int, tray: Int }
 
 pub fn Batch.census(self) -> Census {
   claim result.chamber + result.chute + result.tray == size
+  claim result.chamber == @places.count(place => place is :chamber(_))
+  claim result.tray == @places.count(place => place == :tray)
 
   var chamber = 0, chute = 0, tray = 0
   for id, place in @places {
     invariant chamber + chute + tray == id
+    invariant chamber == @places[..id].count(other => other is :chamber(_))
+    invariant tray == @places[..id].count(other => other == :tray)
 
     match place {
       :chamber(_) => chamber += 1

@@ -76,6 +76,10 @@ pub fn browning(temperature: Temperature) -> Int {
   roasting * roasting / 32 + scorching * scorching * 2
 }
 
+pub proof fn hotter_browns_no_slower(cooler: Temperature, hotter: Temperature) {
+  claim if cooler <= hotter { browning(cooler) <= browning(hotter) }
+}
+
 // The water that boils off in one step. Some seeps out even before the bean reaches the boil.
 fn Bean.evaporation(self) -> Int {
   min(@water, max(@temperature - 70 * degree, 0) / (14 * degree))

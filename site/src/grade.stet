@@ -1,5 +1,5 @@
 // The names that roasters give to colors.
-import ./bean { Bean, Color }
+import ./bean { Color }
 
 // Each grade runs from its own `palest` color up to the next one's.
 pub table Grade | title: Str | palest: Color {

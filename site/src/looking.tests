@@ -2,14 +2,15 @@
 import test_tabs { BrowserTab, TestColor, css, open_blank_tab, wait }
 
 // Drawing is slow without a real GPU, so it's only turned on by `develop`.
-pub fn open_roaster() -> BrowserTab {
-  set_up = open_blank_tab()
-  set_up.add_gpu()
-  set_up.resize(1100, 640)
-  set_up.visit("/")
-  set_up.set_gpu_drawing(false)
-  set_up.set_frame_rate(15)
-  set_up
+pub fn open_roaster(has_touch_screen: Bool = false) -> BrowserTab {
+  tab = open_blank_tab()
+  tab.add_gpu()
+  if has_touch_screen { tab.add_touch_screen() }
+  tab.resize(1100, 640)
+  tab.visit("/")
+  tab.set_gpu_drawing(false)
+  tab.set_frame_rate(15)
+  tab
 }
 
 // Lets two frames be drawn.
@@ -20,7 +21,7 @@ pub fn develop(tab: BrowserTab) {
 }
 
 // This is worked out apart from the page's own camera, so that a mistake in that one shows.
-fn pixel_of(tab: BrowserTab, x: F64, y: F64) -> (F64, F64) {
+pub fn pixel_of(tab: BrowserTab, x: F64, y: F64) -> (F64, F64) {
   canvas = tab.bounding_box(css("canvas"))
   scale = min(canvas.width / 73.0, canvas.height / 82.0)
   (canvas.width / 2.0 + (x - 31.0) * scale, canvas.height / 2.0 + (y - 34.5) * scale)

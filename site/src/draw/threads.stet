@@ -2,7 +2,7 @@
 // carries along, and curves back the way that the air came.
 import gpu
 import graphics as g
-import shading { Rgba, Vec2, Vec4, abs, fract, random, rgb, saturate, sin, smoothstep, vec2 }
+import shading { Rgba, Vec2, abs, fract, random, rgb, saturate, sin, smoothstep, vec2 }
 import ../layout { board_size }
 import ./shapes { Look, box }
 import ./wind { Breath, breath_at }

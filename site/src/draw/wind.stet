@@ -1,9 +1,7 @@
 // The air as the GPU sees it, and the glow where it's hot.
 import gpu
 import graphics as g
-import shading {
-  Quad, Rgb, Rgba, Vec2, abs, fract, noise, random, rgb, saturate, sin, smoothstep, vec2,
-}
+import shading { Rgb, Rgba, Vec2, abs, fract, noise, rgb, smoothstep, vec2 }
 import ../air { Air }
 import ../board
 import ../layout { board_size }
