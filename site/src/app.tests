@@ -60,6 +60,8 @@ test "a dropped batch lands on the tray, and a new one clears it" {
   expect count_along(tab, (2.0, 65.5), (60.0, 65.5), is_raw_bean) >= 6
   expect count_along(tab, (27.0, 45.0), (33.0, 45.0), is_raw_bean) == 0
   expect tab.texts(css(".stage text")) == ["Pale 480"]
+  expect tab.count(css(".linen rect[height='0']")) == 31
+  expect tab.attribute(css(".linen rect:first-of-type"), "height") == "84.5"
   expect tab.texts(css(".advice > *")) == [
     "0",
     "Grassy and sour. Too many beans stayed pale.",
@@ -190,8 +192,11 @@ test "a fierce roast steams, sheds chaff, blows out, and ends up sorted from pal
   expect tab.attribute("Sound", "aria-pressed") == "true"
   wait(28s)
   develop(tab)
-  above_bed = colors_in(tab, (22.0, 8.0), (39.0, 17.0))
-  expect above_bed.count(is_steam) >= 5 and above_bed.count(is_chaff) >= 1
+
+  // A flake of chaff is only a few pixels across, so it takes a fine grid to find some.
+  above_bed = colors_in(tab, (23.0, 7.0), (38.0, 19.0), side: 30)
+  expect above_bed.count(is_steam) >= 30
+  expect above_bed.count(is_chaff) >= 2
 
   tab.type("Blower", "100")
   wait(7s)
@@ -203,11 +208,12 @@ test "a fierce roast steams, sheds chaff, blows out, and ends up sorted from pal
   wait(8s)
   develop(tab)
 
-  // Linen shows between the beans, so each patch is judged by one of its darker points.
-  reds = [4.0, 46.0, 60.0].map(
-    x => colors_in(tab, (x, 64.0), (x + 2.0, 69.0), side: 4).map(color => color.r).sorted()[4]
+  // Linen shows between the beans, so each patch is judged by one of its darker points. A bean
+  // loses green steadily as it roasts, where its red hardly changes at first.
+  greens = [4.0, 46.0, 60.0].map(
+    x => colors_in(tab, (x, 64.0), (x + 2.0, 69.0), side: 6).map(color => color.g).sorted()[9]
   )
-  expect reds[0] > reds[1] + 20 and reds[1] > reds[2] + 20 and reds[2] < 60
+  expect greens[0] > greens[1] + 20 and greens[1] > greens[2] + 20 and greens[2] < 60
 }
 
 test "left alone, the page moves on to the next chamber, but not once the player has taken over" {

@@ -52,7 +52,7 @@ pub fn Batch.new(seed: u32) -> Batch {
 
     beans.push(Bean.new(120_000 + dice.roll(10_001) + dice.roll(10_001)))
     column = (board.columns - mouth_width) / 2 + id * 5 % mouth_width
-    steps_left = id / beans_fed_each_step
+    steps_left = id / beans_fed_each_step + dice.roll(6)
     places.push(:chute(Ride { leg: :feed, x: motion.middle_of(column), steps_left }))
   }
 

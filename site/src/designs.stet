@@ -24,7 +24,7 @@ pub fn Design.chamber(self) -> Chamber {
 
     // The tube keeps the rising beans apart from those that are sinking.
     :chimney => mirrored(
-      [[(9.0, 10.0), (9.0, 24.0), (27.4, 51.0), (30.5, 51.0)], [(25.5, 39.0), (25.5, 27.0)]],
+      [[(9.0, 10.0), (9.0, 24.0), (27.4, 51.0), (30.5, 51.0)], [(26.0, 39.0), (26.0, 27.0)]],
       [Jet { column: 30, row: 50 }],
     )
 

@@ -74,8 +74,9 @@ pub fn is_copper(color: TestColor) -> Bool { color.r > color.g + 25 and color.g 
 pub fn is_steel(color: TestColor) -> Bool { color.r > 110 and (color.r - color.b).abs() < 25 }
 pub fn is_ink(color: TestColor) -> Bool { color.b > 200 and color.b > color.r + 50 }
 
+// The glow has less blue than this, and a thread has more green than blue.
 pub fn is_steam(color: TestColor) -> Bool {
-  color.b > 80 and color.b >= color.g and color.r > color.g
+  color.b > 58 and color.b >= color.g and color.r > color.g
 }
 
 pub fn is_chaff(color: TestColor) -> Bool { color.r > 200 and color.g > 170 and color.b > 120 }

@@ -7,6 +7,7 @@ import shading {
 import ../bean { Bean }
 import ../figures { Figure }
 import ../shade
+import ./machine
 import ./shapes { Look, toward_lamp }
 
 // `radius` is half of its length. `roast` and `scorch` run from 0.0 to 1.0.
@@ -42,7 +43,7 @@ pub fn Sprite.color_at(self, pixel: g.Fragment, firelight: Rgb, look: Look) -> R
     0.5 * smoothstep(1.35, 0.8, mix(from_middle, (offset + toward_lamp * 0.2).length(), 0.5))
   alpha = mix(halo_alpha, 1.0, coverage)
   color = halo.mix(@lit(on_bean, lengthwise, firelight), coverage / max(alpha, 0.001))
-  color.with_alpha(alpha)
+  color.with_alpha(alpha * machine.out_of_the_dark(pixel.position_2d()))
 }
 
 fn Sprite.lit(self, on_bean: Vec2, lengthwise: Vec2, firelight: Rgb) -> Rgb {

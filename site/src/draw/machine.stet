@@ -10,8 +10,9 @@ const frame_width: F32 = 1.1
 
 // `glow` is the hot air's, which shows in the window.
 pub fn color_at(at: Vec2, glow: Rgba, look: Look) -> Rgb {
-  var color =
-    room + rgb(0.03, 0.016, 0.008) * smoothstep(42.0, 20.0, (at - vec2(31.0, 45.0)).length())
+  in_view =
+    smoothstep(0.0, -6.0, box(at - layout.top_left - layout.size / 2.0, layout.size / 2.0, 8.0))
+  var color = room + rgb(0.03, 0.016, 0.008) * (smoothstep(0.0, 60.0, at.y) * in_view)
   color = with_tray(color, at, look)
   color = with_funnel(color, at, look)
   color = with_pipe(color, at, look)
@@ -62,7 +63,7 @@ fn pipe_outline(at: Vec2) -> F32 {
 }
 
 fn with_pipe(under: Rgb, at: Vec2, look: Look) -> Rgb {
-  if at.y > flue_end_y + 0.5 { return under }
+  if at.y > flue_end_y + 0.5 or at.x > flue_x + 4.0 { return under }
   distance = pipe_outline(at)
   glass = enamel * (0.45 + 1.3 * smoothstep(-1.0, 0.0, distance))
     + rgb(0.03, 0.05, 0.06) * smoothstep(0.2, 0.0, abs(distance + 0.5))
@@ -86,8 +87,12 @@ fn with_pipe(under: Rgb, at: Vec2, look: Look) -> Rgb {
     box(vec2((fract(along / 19.0 + 0.5) - 0.5) * 19.0, across), vec2(0.5, pipe_radius + 0.45), 0.2)
   shown = piped.mix(metal(brass, -across / pipe_radius * 0.8), look.coverage(collar))
 
-  // It fades into the dark on its way to the store room.
-  under.mix(shown, smoothstep(-5.5, -2.5, at.x))
+  under.mix(shown, out_of_the_dark(at))
+}
+
+// The duct, and the beans in it, fade into the dark at the left of the picture.
+pub fn out_of_the_dark(at: Vec2) -> F32 {
+  if at.y < 0.0 { smoothstep(-5.5, -2.5, at.x) } else { 1.0 }
 }
 
 fn funnel_outline(at: Vec2) -> F32 {
