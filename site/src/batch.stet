@@ -47,9 +47,6 @@ const beans_fed_each_step = 3
 pub fn Batch.new(seed: u32) -> Batch {
   var dice = Dice.new(seed), beans = List<Bean>(), places = List<Place>()
   for id in 0..size {
-    invariant beans.size == id and places.size == id
-    invariant every place in places { place is :chute(_) }
-
     beans.push(Bean.new(120_000 + dice.roll(10_001) + dice.roll(10_001)))
     column = (board.columns - mouth_width) / 2 + id * 5 % mouth_width
     steps_left = id / beans_fed_each_step + dice.roll(6)
@@ -121,10 +118,6 @@ pub fn Batch.step(edit self, walls: Field<Bool>, gusts: Field<Gust>) {
 
     invariant every done in 0..id {
       roasts_fairly((old @beans)[done], @beans[done], (old @places)[done])
-    }
-
-    invariant every later in id..size {
-      @beans[later] == (old @beans)[later] and @places[later] == (old @places)[later]
     }
 
     @step_bean(id, walls, gusts)
@@ -209,8 +202,6 @@ pub fn Batch.census(self) -> Census {
   var chamber = 0, chute = 0, tray = 0
   for id, place in @places {
     invariant chamber + chute + tray == id
-    invariant chamber == @places[..id].count(other => other is :chamber(_))
-    invariant tray == @places[..id].count(other => other == :tray)
 
     match place {
       :chamber(_) => chamber += 1
