@@ -87,9 +87,20 @@ pub spec fn moves_fairly(
   }
 }
 
-pub spec fn roasts_fairly(before: Bean, after: Bean, place: Place) -> Bool {
-  darkening = if place is :chamber(_) { bean.browning(before.temperature) } else { 0 }
-  after.color == min(before.color + darkening, bean.charcoal)
+// In the chamber a bean is changed by the air in its own cell, and by nothing else.
+pub spec fn roasts_fairly(before: Bean, after: Bean, place: Place, gusts: [Gust]) -> Bool {
+  match place {
+    :chamber(body) => {
+      cell = body.cell() else return false
+      gust = gusts[cell]
+      after == before.warmed(gust)
+        and after.color == min(before.color + bean.browning(before.temperature), bean.charcoal)
+        and min(before.temperature, gust.temperature) <= after.temperature
+        and after.temperature <= max(before.temperature, gust.temperature)
+    }
+    :chute(_) => before.is_quenched_to(after)
+    :tray => after == before
+  }
 }
 
 // Moves and warms every bean once.
@@ -99,7 +110,7 @@ pub fn Batch.step(edit self, walls: Field<Bool>, gusts: Field<Gust>) {
   }
 
   claim every id in 0..size {
-    roasts_fairly((old @beans)[id], @beans[id], (old @places)[id])
+    roasts_fairly((old @beans)[id], @beans[id], (old @places)[id], gusts)
   }
 
   claim every id in 0..size { @beans[id].color >= (old @beans)[id].color }
@@ -117,7 +128,7 @@ pub fn Batch.step(edit self, walls: Field<Bool>, gusts: Field<Gust>) {
     }
 
     invariant every done in 0..id {
-      roasts_fairly((old @beans)[done], @beans[done], (old @places)[done])
+      roasts_fairly((old @beans)[done], @beans[done], (old @places)[done], gusts)
     }
 
     @step_bean(id, walls, gusts)
@@ -126,7 +137,7 @@ pub fn Batch.step(edit self, walls: Field<Bool>, gusts: Field<Gust>) {
 
 fn Batch.step_bean(edit self, id: BeanId, walls: Field<Bool>, gusts: Field<Gust>) {
   claim moves_fairly((old @beans)[id], (old @places)[id], @places[id], walls, gusts)
-  claim roasts_fairly((old @beans)[id], @beans[id], (old @places)[id])
+  claim roasts_fairly((old @beans)[id], @beans[id], (old @places)[id], gusts)
   claim every other in 0..size {
     other == id or (@beans[other] == (old @beans)[other] and @places[other] == (old @places)[other])
   }

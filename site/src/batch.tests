@@ -46,3 +46,13 @@ test "the tray is sorted from pale to burnt, and its beans roast no further" {
   run(edit batch, 1, no_walls, Gust { temperature: 400 * bean.degree })
   expect batch.tray().map(id => batch.beans[id].color) == colors
 }
+
+test "hot air in one cell warms the bean that's there, and no other" {
+  var batch = heaped(), gusts = List.filled(board.cell_count, Gust {})
+  cell = board.cell_at(30, 39)
+  gusts[cell] = Gust { temperature: 300 * bean.degree }
+  id = batch.occupants[cell] else panic("the heap covers the middle of the floor")
+  batch.step(floor, gusts)
+  expect batch.beans[id].temperature > bean.room_temperature
+  expect batch.beans.count(one => one.temperature != bean.room_temperature) == 1
+}

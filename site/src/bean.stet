@@ -54,6 +54,10 @@ pub fn Bean.drag(self, speed: Int) -> Int { @girth() * speed * speed.abs() / 100
 pub fn Bean.is_lifted_by(self, gust: Gust) -> Bool {
   claim if result { gust.up > 0 }
 
+  // Whatever the formulas are, a breeze lifts no bean and a strong gust lifts them all.
+  claim if gust.up <= 280 { not result }
+  claim if gust.up >= 400 { result }
+
   @drag(gust.up) > @weight()
 }
 
@@ -69,7 +73,8 @@ pub fn Bean.heat_from(self, gust: Gust) -> Int {
 // How much darker one step at this temperature makes a bean.
 pub fn browning(temperature: Temperature) -> Int {
   claim result >= 0
-  claim if temperature <= boiling_point { result == 0 }
+  claim if temperature <= 100 * degree { result == 0 }
+  claim if temperature >= 106 * degree { result > 0 }
 
   roasting = max(temperature - boiling_point, 0) / degree
   scorching = max(temperature - scorch_temperature, 0) / degree
@@ -95,6 +100,10 @@ pub fn Bean.warm(edit self, gust: Gust) {
   claim min(old @temperature, gust.temperature) <= @temperature
   claim @temperature <= max(old @temperature, gust.temperature)
 
+  // And it does flow, unless the difference is small enough to be lost in rounding.
+  claim if gust.temperature >= old @temperature + 4 * degree { @temperature > old @temperature }
+  claim if gust.temperature <= old @temperature - 4 * degree { @temperature < old @temperature }
+
   // A bean only ever dries, lightens and swells.
   claim @water <= old @water and @weight() <= old @weight() and @girth() >= old @girth()
 
@@ -110,5 +119,20 @@ pub fn Bean.warm(edit self, gust: Gust) {
   @temperature += warming
 }
 
+// The bean as `warm` would leave it, for claims to compare with.
+pub fn Bean.warmed(self, gust: Gust) -> Bean {
+  var after = self
+  after.warm(gust)
+  after
+}
+
 // The chute is cold, and stops the roast at once.
-pub fn Bean.quench(edit self) { @temperature = room_temperature }
+pub fn Bean.quench(edit self) {
+  claim (old self).is_quenched_to(self)
+
+  @temperature = room_temperature
+}
+
+pub spec fn Bean.is_quenched_to(self, after: Bean) -> Bool {
+  after == Bean { ..self, temperature: room_temperature }
+}
