@@ -45,6 +45,9 @@ const beans_fed_each_step = 3
 
 // Raw beans, queued in the feed.
 pub fn Batch.new(seed: u32) -> Batch {
+  claim every place in result.places { place is :chute(ride) and ride.leg == :feed }
+  claim every one in result.beans { one.color == 0 and one.temperature == bean.room_temperature }
+
   var dice = Dice.new(seed), beans = List<Bean>(), places = List<Place>()
   for id in 0..size {
     beans.push(Bean.new(120_000 + dice.roll(10_001) + dice.roll(10_001)))
@@ -77,13 +80,52 @@ pub spec fn moves_fairly(
   match before {
     :chamber(body) => {
       cell = body.cell() else return false
-      keeps_out_of_walls = if after.cell() is some(next) { next == cell or not walls[next] }
-      keeps_out_of_walls
-        and after != :tray
+      can_reach(body, after, walls)
         and (not has_risen(body, after) or bean.is_lifted_by(gusts[cell]))
     }
-    :chute(_) => if after.cell() is some(next) { not walls[next] }
+    :chute(ride) => rides_fairly(ride, after, walls)
     :tray => after == :tray
+  }
+}
+
+// The only ways out of the chamber are the flue, from the top row, and the funnel, from the bottom.
+pub spec fn can_reach(from: Body, after: Place, walls: [Bool]) -> Bool {
+  match after {
+    :chamber(to) => to.cell() is some(next) and (next == from.cell() or not walls[next])
+    :chute(ride) => match ride.leg {
+      :feed => false
+      :flue => from.row() == 0
+      :funnel => from.row() == board.rows - 1
+    }
+    :tray => false
+  }
+}
+
+// A ride counts down to its end. There the flue and the funnel empty onto the tray, and the feed
+// into the very top of the chamber, where a bean may have to wait for room.
+pub spec fn rides_fairly(ride: Ride, after: Place, walls: [Bool]) -> Bool {
+  if ride.steps_left > 0 {
+    return after is :chute(next)
+      and next.leg == ride.leg
+      and next.x == ride.x
+      and next.steps_left == ride.steps_left - 1
+  }
+
+  if ride.leg != :feed { return after == :tray }
+  match after {
+    :chamber(body) =>
+      body.x == ride.x and body.y == 0 and body.cell() is some(cell) and not walls[cell]
+    :chute(next) => next == ride
+    :tray => false
+  }
+}
+
+// How far a bean has come on its way through the machine.
+pub spec fn Place.stage(self) -> Int {
+  match self {
+    :chute(ride) => if ride.leg == :feed { 0 } else { 2 }
+    :chamber(_) => 1
+    :tray => 3
   }
 }
 
@@ -114,6 +156,9 @@ pub fn Batch.step(edit self, walls: Field<Bool>, gusts: Field<Gust>) {
   }
 
   claim every id in 0..size { @beans[id].color >= (old @beans)[id].color }
+
+  // No bean skips a stage or goes back, so none that has left the chamber comes in again.
+  claim every id in 0..size { 0 <= @places[id].stage() - (old @places)[id].stage() <= 1 }
 
   // However lift is worked out, no bean climbs unless some air is moving upward.
   claim if gusts.all(gust => gust.up <= 0) {

@@ -36,6 +36,7 @@ fn Around.can_slip(self, right: Int, down: Int) -> Bool {
 // Where the bean tries to be after one step.
 pub fn Body.next(self, bean: Bean, gust: Gust, around: Around, edit dice: Dice) -> Body {
   claim if result.y < @y { bean.is_lifted_by(gust) }
+  claim (result.row() - @row()).abs() <= 1
 
   var body = Body {
     ..self,
