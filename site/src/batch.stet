@@ -91,7 +91,7 @@ pub spec fn moves_fairly(
 // The only ways out of the chamber are the flue, from the top row, and the funnel, from the bottom.
 pub spec fn can_reach(from: Body, after: Place, walls: [Bool]) -> Bool {
   match after {
-    :chamber(to) => to.cell() is some(next) and (next == from.cell() or not walls[next])
+    :chamber(to) => is_open_step(from, to, walls)
     :chute(ride) => match ride.leg {
       :feed => false
       :flue => from.row() == 0
@@ -99,6 +99,21 @@ pub spec fn can_reach(from: Body, after: Place, walls: [Bool]) -> Bool {
     }
     :tray => false
   }
+}
+
+// A bean stays in its cell, or moves to one of the eight around it that isn't a wall. It never
+// squeezes between two walls that meet corner to corner.
+pub spec fn is_open_step(from: Body, to: Body, walls: [Bool]) -> Bool {
+  (right, down) = (to.column() - from.column(), to.row() - from.row())
+  if right == 0 and down == 0 { return true }
+  -1 <= right <= 1
+    and -1 <= down <= 1
+    and is_open(to.column(), to.row(), walls)
+    and (is_open(to.column(), from.row(), walls) or is_open(from.column(), to.row(), walls))
+}
+
+pub spec fn is_open(column: Int, row: Int, walls: [Bool]) -> Bool {
+  0 <= column < board.columns and 0 <= row < board.rows and not walls[row * board.columns + column]
 }
 
 // A ride counts down to its end. There the flue and the funnel empty onto the tray, and the feed
@@ -113,8 +128,7 @@ pub spec fn rides_fairly(ride: Ride, after: Place, walls: [Bool]) -> Bool {
 
   if ride.leg != :feed { return after == :tray }
   match after {
-    :chamber(body) =>
-      body.x == ride.x and body.y == 0 and body.cell() is some(cell) and not walls[cell]
+    :chamber(body) => body.x == ride.x and body.y == 0 and is_open(body.column(), 0, walls)
     :chute(next) => next == ride
     :tray => false
   }

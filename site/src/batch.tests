@@ -56,3 +56,15 @@ test "hot air in one cell warms the bean that's there, and no other" {
   expect batch.beans[id].temperature > bean.room_temperature
   expect batch.beans.count(one => one.temperature != bean.room_temperature) == 1
 }
+
+test "a wall that's one cell thick and runs corner to corner holds beans in any wind" {
+  across = each(-bean.top_air_speed, 0, bean.top_air_speed)
+  vee: Field<Bool> = List.filled_by(board.cell_count, cell => {
+    (column, row) = (cell % board.columns, cell / board.columns)
+    row == 20 + min(column, board.columns - 1 - column)
+  })
+
+  var batch = Batch.new(1)
+  run(edit batch, 8, vee, Gust { across, up: -bean.top_air_speed })
+  expect batch.census().chamber == size
+}

@@ -33,10 +33,18 @@ fn Around.can_slip(self, right: Int, down: Int) -> Bool {
   @at(right, down) == :gap and (@at(right, 0) != :wall or @at(0, down) != :wall)
 }
 
+// The moves that a bean may make in one step, in cells.
+pub spec fn Around.allows(self, right: Int, down: Int) -> Bool {
+  if right == 0 and down == 0 { return true }
+  if not (-1 <= right <= 1 and -1 <= down <= 1) { return false }
+  @cells[4 + 3 * down + right] == :gap
+    and (@cells[4 + right] != :wall or @cells[4 + 3 * down] != :wall)
+}
+
 // Where the bean tries to be after one step.
 pub fn Body.next(self, bean: Bean, gust: Gust, around: Around, edit dice: Dice) -> Body {
   claim if result.y < @y { bean.is_lifted_by(gust) }
-  claim (result.row() - @row()).abs() <= 1
+  claim around.allows(result.column() - @column(), result.row() - @row())
 
   var body = Body {
     ..self,
