@@ -1,6 +1,7 @@
 // The air. It's a fluid that can't be squeezed, so what the jets blow in has to find a way out,
 // around the walls and between the beans.
 import vectors { vec2 }
+import ./batch { BeanId }
 import ./bean { Gust }
 import ./board { Cell, Field }
 import ./chamber { Jet, Point }
@@ -216,6 +217,19 @@ pub fn Air.gust(self, cell: Cell) -> Gust {
     up: (-velocity.y).to_int_clamped(-bean.top_air_speed, bean.top_air_speed),
     temperature: (@celsius[k] * F64(bean.degree)).to_int_clamped(0, 400 * bean.degree),
   }
+}
+
+// The gust in each cell that has a bean. No other is worked out, since nothing would feel it.
+pub fn Air.gusts(self, occupants: Field<BeanId?>) -> Field<Gust> {
+  claim every cell: Cell {
+    if occupants[cell] is not none { result[cell] == @gust(cell) }
+  }
+
+  List.filled_by(board.cell_count, cell => if occupants[cell] is none {
+    Gust {}
+  } else {
+    @gust(cell)
+  })
 }
 
 // Takes the heat that a bean has absorbed out of the air in its cell.

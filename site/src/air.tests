@@ -75,3 +75,33 @@ test "vented air is soon back to the room's temperature" {
 
   expect every cell in 0..board.cell_count { air.temperature(cell) < 35.0 }
 }
+
+// Still air, apart from one warm cell whose air is moving up and to the right.
+fn with_eddy_at(column: Int, row: Int) -> Air {
+  var air = Air.new()
+  k = (row + 1) * 62 + column + 1
+  (air.across[k], air.across[k + 1]) = (0.125, 0.375)
+  (air.down[k], air.down[k + 62]) = (-0.25, -0.75)
+  air.celsius[k] = 210.5
+  air
+}
+
+test "a gust is the air in its own cell, and is faster between other beans" {
+  var air = with_eddy_at(12, 34)
+  cell = board.cell_at(12, 34)
+  expect air.gust(cell) == Gust { across: 250, up: 500, temperature: 210_500 }
+  expect air.gust(board.cell_at(34, 12)) == Gust {}
+
+  air.fill(List.filled_by(board.cell_count, near => {
+    if near == cell - 1 or near == cell + board.columns { :bean } else { :nothing }
+  }))
+
+  expect air.gust(cell) == Gust { across: 325, up: 650, temperature: 210_500 }
+}
+
+test "a bean takes its heat from its own cell" {
+  var air = with_eddy_at(12, 34)
+  air.give_heat(board.cell_at(12, 34), 32_000)
+  expect air.temperature(board.cell_at(12, 34)) == 208.5
+  expect air.celsius.count(celsius => celsius != 20.0) == 1
+}

@@ -283,6 +283,20 @@ pub fn Batch.census(self) -> Census {
   Census { chamber, chute, tray }
 }
 
+// The last beans are given a moment to land. One that's stuck behind a blockage isn't waited for.
+pub fn Batch.is_pouring(self) -> Bool {
+  @places.any(place => place is :chute(ride) and ride.leg == :feed and ride.steps_left > 0)
+}
+
+pub fn Batch.in_chamber(self) -> List<Bean> {
+  var found = List<Bean>()
+  for id, place in @places {
+    if place is :chamber(_) { found.push(@beans[id]) }
+  }
+
+  found
+}
+
 // The beans on the tray, from the palest to the most burnt.
 pub fn Batch.tray(self) -> List<BeanId> {
   claim every id: BeanId { result.has(id) == (@places[id] == :tray) }

@@ -74,8 +74,19 @@ fn distance_to_line(point: Point, from: Point, to: Point) -> F64 {
   (point - from.mix(to, along.clamp(0.0, 1.0))).length()
 }
 
+pub spec fn Jet.covers(self, cell: Int) -> Bool {
+  (cell % board.columns - @column).abs() <= jet_half_width
+    and 0 <= cell / board.columns - @row < jet_height
+}
+
+pub spec fn Chamber.is_solid(self, cell: Int) -> Bool {
+  @depths[cell] > 0.0 or any jet in @jets { jet.covers(cell) }
+}
+
 // The cells that neither beans nor air can enter.
 pub fn Chamber.solids(self) -> Field<Bool> {
+  claim every cell: Cell { result[cell] == @is_solid(cell) }
+
   var solids: Field<Bool> = @depths.map(depth => depth > 0.0)
   for jet in @jets {
     for row in jet.row..jet.row + jet_height {

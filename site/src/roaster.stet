@@ -3,7 +3,7 @@
 import ./air { Air, Blast, Filling }
 import ./batch { Batch }
 import ./bean { Bean, Gust }
-import ./board { Field }
+import ./board { Cell, Field }
 import ./chamber { Chamber, Percent }
 import ./designs { Design }
 import ./grade { Grade }
@@ -25,7 +25,8 @@ pub fn Setup.of(design: Design) -> Setup {
   Setup { chamber: design.chamber(), blower: design.blower, celsius: design.celsius }
 }
 
-// While the batch is `dropping`, the walls and the jets are swung out of its way.
+// These are in the order that they happen. While the batch is `dropping`, the walls and the jets
+// are swung out of its way.
 pub type Phase = loading | roasting | dropping | done
 
 // `fan` follows the blower's setting, and takes a moment to get there.
@@ -36,23 +37,77 @@ pub type Roaster {
   pub readonly roasting_steps: Int = 0,
   pub readonly fan: F64 = 0.0,
 }
+  // It's done just when every bean is on the tray.
+  claim (@phase == :done) == @batch.places.all(place => place == :tray)
 
-pub fn Roaster.new(seed: u32) -> Roaster { Roaster { batch: Batch.new(seed) } }
+pub fn Roaster.new(seed: u32) -> Roaster {
+  claim result.phase == :loading
+
+  Roaster { batch: Batch.new(seed) }
+}
 
 pub fn Roaster.is_shut(self) -> Bool { @phase is :loading | :roasting }
 
 pub fn Roaster.drop_batch(edit self) {
+  claim @phase == if old @phase == :done { Phase.done } else { Phase.dropping }
+  claim identical(@batch, old @batch)
+
   if @is_shut() { @phase = :dropping }
 }
 
 pub fn Roaster.step(edit self, setup: Setup) {
-  solids = if @is_shut() { setup.chamber.solids() } else { List.filled(board.cell_count, false) }
+  claim (old self).steps_fairly_to(self, setup)
+
+  // Whatever the air does, no bean turns lighter.
+  claim every id in 0..batch.size { @batch.beans[id].color >= (old @batch).beans[id].color }
+
+  // The phases only go forward, and the roast starts as soon as the pour is over.
+  claim Int(@phase) >= Int(old @phase)
+  claim if old @phase == :loading and @phase != :done {
+    @phase == if @batch.is_pouring() { Phase.loading } else { Phase.roasting }
+  }
+
+  // A batch that's to be dropped by hand is never dropped for the player.
+  claim if setup.goal is none and @phase == :dropping { old @phase == :dropping }
+
+  solids = @solids(setup)
+  @blow(setup, solids)
+  gusts = @air.gusts(@batch.occupants)
+  @cool_air(gusts)
+  if @phase == :roasting { @roasting_steps += 1 }
+  @batch.step(solids, gusts)
+  @phase = next_phase(@phase, @batch, setup.goal)
+}
+
+// The batch's rules, for the player's walls and the air that the jets have just blown.
+pub spec fn Roaster.steps_fairly_to(self, after: Roaster, setup: Setup) -> Bool {
+  walls = @solids(setup)
+  gusts = @blown(setup, walls).gusts(@batch.occupants)
+  every id in 0..batch.size {
+    batch.moves_fairly(@batch.beans[id], @batch.places[id], after.batch.places[id], walls, gusts)
+      and batch.roasts_fairly(@batch.beans[id], after.batch.beans[id], @batch.places[id], gusts)
+  }
+}
+
+fn Roaster.solids(self, setup: Setup) -> Field<Bool> {
+  claim every cell: Cell {
+    result[cell] == (@phase is :loading | :roasting and setup.chamber.is_solid(cell))
+  }
+
+  if @is_shut() { setup.chamber.solids() } else { List.filled(board.cell_count, false) }
+}
+
+fn Roaster.blow(edit self, setup: Setup, solids: Field<Bool>) {
   @fan += ((if @phase == :roasting { F64(setup.blower) / 100.0 } else { 0.0 }) - @fan) * 0.04
   if not @is_shut() { @air.vent() }
   @air.step(@filling(solids), if @is_shut() { @blasts(setup) } else { [] })
-  @batch.step(solids, @trade_with_air())
-  if @phase == :roasting { @roasting_steps += 1 }
-  @phase = @next_phase(setup.goal)
+}
+
+// The air as `blow` would leave it, for claims to compare with.
+fn Roaster.blown(self, setup: Setup, solids: Field<Bool>) -> Air {
+  var after = self
+  after.blow(setup, solids)
+  after.air
 }
 
 fn Roaster.filling(self, solids: Field<Bool>) -> Field<Filling> {
@@ -69,45 +124,26 @@ fn Roaster.blasts(self, setup: Setup) -> List<Blast> {
   })
 }
 
-// Returns the gust in each cell that has a bean, and takes from the air the heat that the bean will
-// get from it.
-fn Roaster.trade_with_air(edit self) -> Field<Gust> {
-  var gusts = List.filled(board.cell_count, Gust {})
+// Takes from the air the heat that each bean is about to get from it.
+fn Roaster.cool_air(edit self, gusts: Field<Gust>) {
   for id, place in @batch.places {
     cell = place.cell() else continue
-    gusts[cell] = @air.gust(cell)
     @air.give_heat(cell, @batch.beans[id].heat_from(gusts[cell]))
   }
-
-  gusts
 }
 
-fn Roaster.next_phase(self, goal: Grade?) -> Phase {
-  if @batch.census().tray == batch.size { return :done }
-  match @phase {
-    :loading if not @is_pouring() => :roasting
-    :roasting if goal is some(grade) and @expected_color() >= grade.middle() => :dropping
-    else => @phase
+fn next_phase(phase: Phase, beans: Batch, goal: Grade?) -> Phase {
+  if beans.census().tray == batch.size { return :done }
+  match phase {
+    :loading if not beans.is_pouring() => :roasting
+    :roasting if goal is some(grade) and expected_color(beans) >= grade.middle() => :dropping
+    else => phase
   }
-}
-
-// The last beans are given a moment to land. One that's stuck behind a blockage isn't waited for.
-fn Roaster.is_pouring(self) -> Bool {
-  @batch.places.any(place => place is :chute(ride) and ride.leg == :feed and ride.steps_left > 0)
-}
-
-pub fn Roaster.beans_in_chamber(self) -> List<Bean> {
-  var beans = List<Bean>()
-  for id, place in @batch.places {
-    if place is :chamber(_) { beans.push(@batch.beans[id]) }
-  }
-
-  beans
 }
 
 // The middle bean's color if the batch were dropped now. Beans go on browning as they fall.
-fn Roaster.expected_color(self) -> Int {
-  colors = @beans_in_chamber()
+fn expected_color(beans: Batch) -> Int {
+  colors = beans.in_chamber()
     .map(one => one.color + bean.browning(one.temperature) * steps_to_fall)
     .sorted()
   colors.get(colors.size / 2) else 0

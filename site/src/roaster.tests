@@ -100,3 +100,23 @@ test "in any chamber, the air stays sane and a drop brings every bean to the tra
   run(edit roaster, setup, 12)
   expect roaster.phase == :done
 }
+
+test "a roast goes through each phase once, and one that's spilled is done without a drop" {
+  set_time_limit(2m)
+  expect phases_of(Setup.of(:fountain), drop_at_step: 240)
+    == [:loading, :roasting, :dropping, :done]
+  expect phases_of(Setup.of(:fountain), drop_at_step: 10) == [:loading, :dropping, :done]
+  expect phases_of(Setup { ..Setup.of(:fountain), chamber: Chamber {} })
+    == [:loading, :roasting, :done]
+}
+
+fn phases_of(setup: Setup, drop_at_step: Int? = none) -> List<Phase> {
+  var roaster = Roaster.new(1), phases: List<Phase> = [roaster.phase]
+  for step in 0..12 * steps_a_second {
+    if step == drop_at_step { roaster.drop_batch() }
+    roaster.step(setup)
+    if phases.last() != roaster.phase { phases.push(roaster.phase) }
+  }
+
+  phases
+}

@@ -29,6 +29,10 @@ pub fn World.new(seed: u32) -> World {
 }
 
 pub fn World.step(edit self, setup: Setup) {
+  // What's kept for show has no say in the roast.
+  claim (old @roaster).steps_fairly_to(@roaster, setup)
+  claim Int(@roaster.phase) >= Int(old @roaster.phase)
+
   @journal.record(@roaster)
   @roaster.step(setup)
   figures.follow(edit @figures, @roaster.batch)
@@ -43,12 +47,18 @@ pub fn World.step(edit self, setup: Setup) {
 
 // Follows the bean that's nearest to this point, or none if there's none near.
 pub fn World.follow_bean_at(edit self, at: Vec2) {
+  claim identical(@roaster, old @roaster)
+
   distances = @figures.map(figure => (figure.at - at).length())
   nearest = distances.min() else return
   @followed = if nearest < 3.0 { distances.find(nearest) } else { none }
   @trail.clear()
 }
 
-pub fn World.drop_batch(edit self) { @roaster.drop_batch() }
+pub fn World.drop_batch(edit self) {
+  claim identical(@roaster.batch, old @roaster.batch) and not @roaster.is_shut()
+
+  @roaster.drop_batch()
+}
 
 pub fn World.report(self) -> Report { Report.of(@roaster, @journal) }
