@@ -301,13 +301,28 @@ pub fn Batch.in_chamber(self) -> List<Bean> {
 pub fn Batch.tray(self) -> List<BeanId> {
   claim every id: BeanId { result.has(id) == (@places[id] == :tray) }
   claim result.size == @places.count(place => place == :tray)
-  claim every k in 1..result.size { @beans[result[k - 1]].color <= @beans[result[k]].color }
+  claim @is_pale_to_burnt(result)
 
   var ids = List<BeanId>()
   for id, place in @places {
+    invariant every other: BeanId { ids.has(other) == (other < id and @places[other] == :tray) }
+    invariant every listed in ids { listed < id }
+    invariant every later in 0..ids.size {
+      every earlier in 0..later { ids[earlier] != ids[later] }
+    }
+
     if place == :tray { ids.push(id) }
   }
 
   ids.sort_by(id => @beans[id].color)
   ids
+}
+
+// No bean is listed twice, or after a darker one.
+pub spec fn Batch.is_pale_to_burnt(self, ids: [BeanId]) -> Bool {
+  every later in 0..ids.size {
+    every earlier in 0..later {
+      ids[earlier] != ids[later] and @beans[ids[earlier]].color <= @beans[ids[later]].color
+    }
+  }
 }

@@ -23,8 +23,8 @@ pub fn follow(edit figures: [Figure], batch: Batch) {
     if goal_of(batch, id) is some(goal) { figure.glide(id, (goal - figure.at) * 0.3) }
   }
 
-  for section in tray.sections(batch) {
-    for rank, id in section.beans { figures[id].settle(id, section.spot(rank) + quirk(id) * 0.3) }
+  for id, place in tray.spots(batch) {
+    if place is some(spot) { figures[id].settle(id, spot.in_picture() + quirk(id) * 0.3) }
   }
 }
 

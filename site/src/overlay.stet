@@ -27,11 +27,11 @@ pub view Overlay() {
 view TrayLabels() {
   for section in session.sections key section.grade {
     <text
-      x={F64(section.left + section.width() / 2.0)}
+      x={F64(section.middle().in_picture().x)}
       y={F64(layout.tray_label_y)}
       text-anchor="middle"
     >
-      if section.width() >= 6.0 {
+      if section.width() >= 6000 {
         "{section.grade.title} {section.beans.size}"
       } else {
         "{section.beans.size}"

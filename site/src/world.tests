@@ -53,3 +53,17 @@ test "beans steam as they dry, pop once each, and smoke as they burn" {
   expect kinds_of_puff(world).has(:smoke) and kinds_of_puff(world).has(:chaff)
   expect world.puffs.cracks == world.report().cracked > 400
 }
+
+test "a bean in the chamber is shown close behind its place" {
+  setup = Setup.of(:fountain)
+  var world = World.new(1), gaps = List<F32>()
+  for _ in 0..8 * 60 { world.step(setup) }
+  for id, place in world.roaster.batch.places {
+    if place is :chamber(body) {
+      gaps.push((world.figures[id].at - vec2(F32(body.x), F32(body.y)) / 1000.0).length())
+    }
+  }
+
+  expect gaps.size == batch.size and gaps.all(gap => gap < 3.0)
+  expect gaps.count(gap => gap < 0.6) > batch.size / 2
+}
