@@ -20,8 +20,29 @@ pub table Verdict | words: Str {
 // With no goal, the batch is judged against the drinkable grade that's nearest its middle bean.
 pub fn Cupping.of(colors: [Color], goal: Grade?) -> Cupping {
   require colors.size > 0
+  claim if goal is some(aim) {
+    result.grade == aim
+  } else {
+    result.grade is :light | :medium | :dark
+  }
 
-  reached = Grade.of(colors.sorted()[colors.size / 2])
+  // The score is the beans' average credit, as a percentage.
+  claim result.score
+    == colors.sum(color => credit(color, result.grade)) * 100 / 450_000 / colors.size
+  claim 0 <= result.score <= 100
+  claim (result.score == 100) == colors.all(color => color == result.grade.middle())
+
+  claim is_deserved(result.verdict, result.score, colors, result.grade)
+
+  // A player who lands every bean in the grade is praised, and is never told that it's muddled.
+  claim if result.grade is :light | :medium | :dark
+      and colors.all(color => Grade.of(color) == result.grade) {
+    result.verdict is :superb | :good
+  }
+
+  claim if colors.all(color => Grade.of(color) == Grade.of(colors[0])) { result.verdict != :uneven }
+
+  reached = middle_grade(colors)
   grade = goal else match reached {
     :pale => :light
     :burnt => :dark
@@ -32,8 +53,95 @@ pub fn Cupping.of(colors: [Color], goal: Grade?) -> Cupping {
   Cupping { score, grade, verdict: verdict_for(colors, score, reached, grade) }
 }
 
+pub spec fn credit(color: Int, grade: Grade) -> Int {
+  miss = (color - grade.middle()).abs()
+  if miss >= 450_000 { 0 } else { 450_000 - miss }
+}
+
+// What has to be true of a batch for each verdict to be said of it.
+pub spec fn is_deserved(verdict: Verdict, score: Int, colors: [Color], goal: Grade) -> Bool {
+  many_pale = 4 * colors.count(color => color < 300_000) > colors.size
+  many_burnt = 8 * colors.count(color => color >= 880_000) > colors.size
+  is_sound = not many_pale and not many_burnt
+  match verdict {
+    :superb => is_sound and score >= 85
+    :good => is_sound and 70 <= score < 85
+    :grassy => many_pale and not many_burnt
+    :ashy => many_burnt and not many_pale
+    :uneven => (many_pale and many_burnt) or (is_sound and score < 70)
+    :too_light => is_sound and score < 70 and half_are_lighter(colors, goal)
+    :too_dark => is_sound and score < 70 and half_are_darker(colors, goal)
+  }
+}
+
+pub spec fn half_are_lighter(colors: [Color], goal: Grade) -> Bool {
+  2 * colors.count(color => Grade.of(color).palest < goal.palest) >= colors.size
+}
+
+pub spec fn half_are_darker(colors: [Color], goal: Grade) -> Bool {
+  2 * colors.count(color => Grade.of(color).palest > goal.palest) >= colors.size
+}
+
+fn middle_grade(colors: [Color]) -> Grade {
+  require colors.size > 0
+  claim any color in colors { Grade.of(color) == result }
+  claim every other: Grade {
+    if result.palest < other.palest { half_are_lighter(colors, other) }
+  }
+
+  claim every other: Grade {
+    if result.palest > other.palest { half_are_darker(colors, other) }
+  }
+
+  sorted = colors.sorted()
+  prove every other: Grade {
+    if Grade.of(sorted[colors.size / 2]).palest < other.palest { half_are_lighter(sorted, other) }
+  } by {
+    splits_at_middle(sorted, other)
+  }
+
+  prove every other: Grade {
+    if Grade.of(sorted[colors.size / 2]).palest > other.palest { half_are_darker(sorted, other) }
+  } by {
+    splits_at_middle(sorted, other)
+  }
+
+  Grade.of(sorted[colors.size / 2])
+}
+
+proof fn splits_at_middle(sorted: [Color], other: Grade) {
+  require sorted.size > 0
+  require every later in 0..sorted.size {
+    every earlier in 0..later { sorted[earlier] <= sorted[later] }
+  }
+
+  claim if Grade.of(sorted[sorted.size / 2]).palest < other.palest {
+    half_are_lighter(sorted, other)
+  }
+
+  claim if Grade.of(sorted[sorted.size / 2]).palest > other.palest {
+    half_are_darker(sorted, other)
+  }
+
+  half = sorted.size / 2
+  count_join(sorted[..half + 1], sorted[half + 1..], color => Grade.of(color).palest < other.palest)
+  count_join(sorted[..half], sorted[half..], color => Grade.of(color).palest > other.palest)
+  prove if Grade.of(sorted[half]).palest < other.palest {
+    sorted[..half + 1].count(color => Grade.of(color).palest < other.palest) == half + 1
+  }
+
+  prove if Grade.of(sorted[half]).palest > other.palest {
+    sorted[half..].count(color => Grade.of(color).palest > other.palest) == sorted.size - half
+  }
+}
+
 // From 0 to 100. Each bean earns more the nearer it is to the middle of the grade.
 fn score_for(colors: [Color], grade: Grade) -> Int {
+  require colors.size > 0
+  claim if grade is :light | :medium | :dark and colors.all(color => Grade.of(color) == grade) {
+    result >= 70
+  }
+
   earned = colors.sum(color => max(tolerance - (color - grade.middle()).abs(), 0))
   earned * 100 / tolerance / colors.size
 }
@@ -53,7 +161,7 @@ fn verdict_for(colors: [Color], score: Int, reached: Grade, goal: Grade) -> Verd
 // How many beans are in each of `bins` equal ranges of color.
 pub fn histogram(colors: [Color], bins: Int) -> List<Int> {
   require 1 <= bins <= 100
-  claim result.sum() == colors.size
+  claim result.size == bins and result.sum() == colors.size
 
   var counts = List.filled(bins, 0)
   for color in colors { counts[min(color * bins / bean.charcoal, bins - 1)] += 1 }

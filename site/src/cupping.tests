@@ -10,3 +10,13 @@ test Cupping.of {
 }
 
 expect histogram([0, 249_999, 250_000, 1_000_000], 4) == [2, 1, 0, 1]
+
+test "a batch that misses its goal is only called even if it is" {
+  expect Cupping.of([300_000, 300_000, 300_000, 870_000, 870_000], :dark).verdict == :uneven
+  expect Cupping.of([300_000, 300_000, 300_000, 440_000, 440_000], :dark).verdict == :too_light
+}
+
+test "with no goal, a batch is judged by its middle bean, in whatever order they come" {
+  expect Cupping.of([700_000, 0, 500_000, 310_000, 1_000_000], none).grade == :medium
+  expect Cupping.of([700_000, 320_000, 500_000, 310_000, 0], none).grade == :light
+}

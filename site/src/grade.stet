@@ -24,6 +24,8 @@ pub fn Grade.of(color: Color) -> Grade {
 
 // The color halfway through the grade.
 pub fn Grade.middle(self) -> Int {
+  claim 0 < result < bean.charcoal and Grade.of(result) == self
+
   next = Grade.all.get(Int(self) + 1)?.palest else bean.charcoal
   (@palest + next) / 2
 }
