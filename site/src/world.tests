@@ -67,3 +67,22 @@ test "a bean in the chamber is shown close behind its place" {
   expect gaps.size == batch.size and gaps.all(gap => gap < 3.0)
   expect gaps.count(gap => gap < 0.6) > batch.size / 2
 }
+
+test "a trail is the followed bean's last eight seconds, and starts again for another bean" {
+  set_time_limit(2m)
+  setup = Setup.of(:fountain)
+  var world = World.new(1), path = List<Vec2>()
+  for _ in 0..4 * 60 { world.step(setup) }
+  expect world.trail.is_empty()
+
+  world.follow_bean_at(world.figures[7].at)
+  for _ in 0..10 * 30 {
+    for _ in 0..2 { world.step(setup) }
+    path.push(world.figures[7].at)
+  }
+
+  expect world.followed == 7 and world.trail == path[60..]
+
+  world.follow_bean_at(world.figures[8].at)
+  expect world.followed == 8 and world.trail.is_empty()
+}
