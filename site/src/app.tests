@@ -1,7 +1,12 @@
-import test_tabs { becomes_true, css, open_tab, role, wait }
+import shading { vec2 }
+import test_tabs { becomes_true, BrowserTab, css, open_tab, role, wait }
+import ./puffs { Puff }
+import ./roaster { Setup }
+import ./world { World }
 import ./looking {
-  color_at, colors_in, count_along, develop, drag, is_chaff, is_copper, is_enamel, is_ink, is_linen,
-  is_raw_bean, is_steam, is_steel, open_roaster, pixel_of,
+  color_of, colors_around, follow, is_halo, is_smoke, is_spark, play_until, color_at, colors_in,
+  count_along, develop, drag, is_chaff, is_copper, is_enamel, is_ink, is_linen, is_raw_bean,
+  is_steam, is_steel, open_roaster, pixel_of,
 }
 
 with test_tabs
@@ -214,6 +219,86 @@ test "a fierce roast steams, sheds chaff, blows out, and ends up sorted from pal
     x => colors_in(tab, (x, 64.0), (x + 2.0, 69.0), side: 6).map(color => color.g).sorted()[9]
   )
   expect greens[0] > greens[1] + 20 and greens[1] > greens[2] + 20 and greens[2] < 60
+}
+
+// Gives the page too little air and too much heat, and returns the same setup.
+fn smother(tab: BrowserTab) -> Setup {
+  tab.type("Heat", "350")
+  tab.type("Blower", "45")
+  tab.click("By hand")
+  Setup { ..Setup.of(:fountain), blower: 45, celsius: 350, goal: none }
+}
+
+fn young_flash(world: World) -> Puff? {
+  world.puffs.all.first_where(puff => puff.kind == :flash and 0.1 < puff.age < 0.3)
+}
+
+test "a bean flashes as it cracks, and the flash is soon gone" {
+  set_time_limit(4m)
+  tab = open_roaster()
+  setup = smother(tab)
+  var twin = World.new(1)
+  play_until(tab, edit twin, setup, world => young_flash(world) is not none)
+  flash = young_flash(twin) else panic("it was ready")
+  expect colors_around(tab, flash.at, 1.05).count(is_spark) >= 3
+
+  play_until(tab, edit twin, setup, world => world.puffs.all.all(puff => puff.kind != :flash))
+  expect colors_around(tab, flash.at, 1.05).count(is_spark) == 0
+}
+
+test "a scorching bean has a red halo, and a cooler one doesn't" {
+  set_time_limit(4m)
+  tab = open_roaster()
+  setup = smother(tab)
+  var twin = World.new(1)
+  play_until(
+    tab,
+    edit twin,
+    setup,
+    world => world.roaster.batch.beans.any(one => one.temperature > 247_000),
+  )
+
+  // It's easiest to see in the close-up, which is drawn just as the other beans are.
+  beans = twin.roaster.batch.beans
+  scorching = beans.find_where(one => one.temperature > 247_000) else panic("it was ready")
+  follow(tab, edit twin, scorching)
+  expect colors_around(tab, vec2(6.8, 47.2), 3.5).count(is_halo) >= 10
+
+  cooler = beans.find_where(one => 215_000 < one.temperature < 235_000) else panic("none is near")
+  follow(tab, edit twin, cooler)
+  expect colors_around(tab, vec2(6.8, 47.2), 3.5).count(is_halo) == 0
+}
+
+// The smoke that has risen clear of the bed, and hasn't yet thinned out.
+fn plume(world: World) -> List<Puff> {
+  world.puffs.all.filter(puff => puff.kind == :smoke and 5.0 < puff.at.y < 18.0 and puff.age < 0.5)
+}
+
+test "burning beans send up gray smoke" {
+  set_time_limit(4m)
+  tab = open_roaster()
+  setup = smother(tab)
+  var twin = World.new(1)
+  play_until(tab, edit twin, setup, world => plume(world).size >= 6)
+  expect plume(twin).count(puff => is_smoke(color_of(tab, puff.at))) >= 3
+}
+
+test "a followed bean leaves a trail along its path" {
+  set_time_limit(4m)
+  (tab, setup) = (open_roaster(), Setup.of(:fountain))
+  var twin = World.new(1)
+  play_until(tab, edit twin, setup, world => world.steps >= 6 * 60)
+  follow(tab, edit twin, 7)
+  play_until(tab, edit twin, setup, world => world.trail.size >= 120)
+
+  // This is the trail's bright end, apart from where the ring around the bean could be taken for
+  // it.
+  path = twin.trail[90..].filter(at => (at - twin.figures[7].at).length() > 2.0)
+  expect path.size >= 10 and path.all(at => is_ink(color_of(tab, at)))
+
+  drag(tab, [(3.0, 10.0)])
+  develop(tab)
+  expect not path.any(at => is_ink(color_of(tab, at)))
 }
 
 test "left alone, the page moves on to the next chamber, but not once the player has taken over" {

@@ -1,5 +1,8 @@
 // Helpers for the tests that look at the picture. Places are in the board's cells.
+import shading { Vec2 }
 import test_tabs { BrowserTab, TestColor, css, open_blank_tab, wait }
+import ./roaster { Setup }
+import ./world { World }
 
 // Drawing is slow without a real GPU, so it's only turned on by `develop`.
 pub fn open_roaster(has_touch_screen: Bool = false) -> BrowserTab {
@@ -19,6 +22,40 @@ pub fn develop(tab: BrowserTab) {
   wait(140ms)
   tab.set_gpu_drawing(false)
 }
+
+// A roast always goes the same way. So a test can run a copy of the page's world beside it, to
+// learn where to look. This runs the copy until it's ready, and then the page for as long, and
+// pauses it.
+pub fn play_until(tab: BrowserTab, edit twin: World, setup: Setup, is_ready: fn(World) -> Bool) {
+  if tab.attribute("Pause", "aria-pressed") == "true" { tab.click("Pause") }
+  var fifths = 0
+  while not is_ready(twin) {
+    for _ in 0..12 { twin.step(setup) }
+    fifths += 1
+    if fifths > 60 * 5 { panic("the world wasn't ready after a minute") }
+  }
+
+  wait(200ms * fifths)
+  tab.click("Pause")
+  develop(tab)
+}
+
+// Presses on a bean with the Follow tool, both in the page and in its copy.
+pub fn follow(tab: BrowserTab, edit twin: World, id: Int) {
+  at = twin.figures[id].at
+  twin.follow_bean_at(at)
+  tab.click("Follow")
+  drag(tab, [(F64(at.x), F64(at.y))])
+  develop(tab)
+  expect tab.has_text(css("p.followed"), "Bean {id + 1}:")
+}
+
+// The colors at 24 points on a circle.
+pub fn colors_around(tab: BrowserTab, middle: Vec2, radius: F32) -> List<TestColor> {
+  List.filled_by(24, k => color_of(tab, middle + shading.direction(F32(k) * 0.2618) * radius))
+}
+
+pub fn color_of(tab: BrowserTab, at: Vec2) -> TestColor { color_at(tab, F64(at.x), F64(at.y)) }
 
 // This is worked out apart from the page's own camera, so that a mistake in that one shows.
 pub fn pixel_of(tab: BrowserTab, x: F64, y: F64) -> (F64, F64) {
@@ -80,3 +117,13 @@ pub fn is_steam(color: TestColor) -> Bool {
 }
 
 pub fn is_chaff(color: TestColor) -> Bool { color.r > 200 and color.g > 170 and color.b > 120 }
+
+// Nothing else is this near to white.
+pub fn is_spark(color: TestColor) -> Bool { color.r > 230 and color.g > 225 and color.b > 185 }
+
+// Steam is paler, and the glow is redder.
+pub fn is_smoke(color: TestColor) -> Bool {
+  65 < color.g < 95 and (color.g - color.b).abs() < 8 and color.r < color.g + 20
+}
+
+pub fn is_halo(color: TestColor) -> Bool { color.r > color.g + 35 }
