@@ -314,6 +314,69 @@ test "left alone, the page moves on to the next chamber, but not once the player
   expect tab.is_visible("Batch 2") and tab.is_visible("New batch")
 }
 
+test "the tour gives up on a roast after 80 seconds, and starts again from the first chamber" {
+  set_time_limit(8m)
+  tab = open_roaster()
+  for number in 2..=6 {
+    tab.click("Drop the batch")
+    expect becomes_true(20s, () => tab.is_visible("Batch {number}"))
+  }
+
+  // This is Bucket, whose middle bean never gets to a medium roast.
+  expect tab.value("Blower") == "70"
+  wait(82s)
+  expect tab.texts(role(:timer)) == ["1:19"] and tab.is_visible("Drop the batch")
+
+  wait(2s)
+  expect tab.texts(role(:timer)) == ["1:20"]
+  expect tab.is_visible("The batch is on its way to the tray.")
+  expect becomes_true(20s, () => tab.is_visible("Batch 7"))
+  expect tab.value("Blower") == "80"
+}
+
+test "a player's own roast isn't cut short" {
+  set_time_limit(8m)
+  tab = open_roaster()
+  tab.click("Bucket")
+  wait(86s)
+  expect tab.texts(role(:timer)) == ["1:23"] and tab.is_visible("Drop the batch")
+}
+
+test "the tray's labels and the score are those of the whole batch, and the best score is kept" {
+  set_time_limit(4m)
+  tab = open_roaster()
+  setup = Setup { ..smother(tab), goal: :dark }
+  tab.click("Dark")
+  var twin = World.new(1)
+  play_until(tab, edit twin, setup, world => world.steps >= 30 * 60)
+  twin.drop_batch()
+  tab.click("Drop the batch")
+  play_until(tab, edit twin, setup, world => world.steps >= 38 * 60)
+
+  colors = twin.roaster.batch.beans.map(one => one.color)
+  bounds = [0, 300_000, 450_000, 650_000, 880_000, 1_000_001]
+  counts = List.filled_by(5, k => colors.count(color => bounds[k] <= color < bounds[k + 1]))
+  labels = tab.texts(css(".stage text"))
+  expect labels.map(label => label.words().list().last()?.to_int() else 0) == counts
+  expect labels[0].starts_with("Pale ") and labels[4].starts_with("Burnt ")
+
+  // The first label is under the middle of the pale beans.
+  pale = twin.roaster.batch.tray()[..counts[0]].map(id => F64(twin.figures[id].at.x))
+  label_x = tab.attribute(css(".stage text:first-of-type"), "x")?.to_float() else 0.0
+  expect (label_x - pale.sorted()[pale.size / 2]).abs() < 1.5
+
+  score = colors.sum(color => max(450_000 - (color - 765_000).abs(), 0)) / 4500 / 480
+  expect score > 0
+  expect tab.texts(css(".score")) == ["{score}"]
+  expect tab.is_visible("Out of 100 as a dark roast. Best so far: {score}")
+
+  tab.click("New batch")
+  tab.click("Drop the batch")
+  wait(8s)
+  expect tab.texts(css(".score")) == ["0"]
+  expect tab.is_visible("Out of 100 as a dark roast. Best so far: {score}")
+}
+
 test "a roast outlasts the loss of the GPU" {
   set_time_limit(2m)
   tab = open_roaster()

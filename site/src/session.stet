@@ -31,6 +31,10 @@ pub var sections = List<Section>()
 pub var followed: Followed? = none
 const steps_between_reports = 15
 
+// There's a score just when the page says that the batch is on the tray.
+tested claim (@judged is not none) == (@report.phase == :done)
+tested claim @sections.sum(section => section.beans.size) == @report.census.tray
+
 pub live is_roasting = @report.phase is :loading | :roasting
 
 pub fn step() {
