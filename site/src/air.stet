@@ -29,6 +29,8 @@ const squeeze = 0.15
 const heat_capacity = 16_000.0
 const pressure_rounds = 12
 
+type Grid<T> = List<T> where it.size == width * height
+
 pub type Filling = nothing | bean | solid
 
 // What a jet blows. Its speed is in cells for each step.
@@ -37,18 +39,18 @@ pub data Blast { jet: Jet, speed: F64, celsius: F64 }
 // `across` is the speed through each cell's left face, and `down` is the speed through its top. The
 // two `ease` grids say how freely air passes those faces, from 0.0 to 1.0.
 pub type Air {
-  filling: List<Filling> = List.filled(width * height, Filling.nothing),
-  across: List<F64> = grid_of(0.0),
-  down: List<F64> = grid_of(0.0),
-  ease_across: List<F64> = grid_of(0.0),
-  ease_down: List<F64> = grid_of(0.0),
-  pressure: List<F64> = grid_of(0.0),
-  celsius: List<F64> = grid_of(room_celsius),
+  filling: Grid<Filling> = List.filled(width * height, Filling.nothing),
+  across: Grid<F64> = grid_of(0.0),
+  down: Grid<F64> = grid_of(0.0),
+  ease_across: Grid<F64> = grid_of(0.0),
+  ease_down: Grid<F64> = grid_of(0.0),
+  pressure: Grid<F64> = grid_of(0.0),
+  celsius: Grid<F64> = grid_of(room_celsius),
 }
 
 pub fn Air.new() -> Air { Air {} }
 
-fn grid_of(value: F64) -> List<F64> { List.filled(width * height, value) }
+fn grid_of(value: F64) -> Grid<F64> { List.filled(width * height, value) }
 
 fn index(column: Int, row: Int) -> Int { (row + 1) * width + column + 1 }
 

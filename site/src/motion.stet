@@ -43,6 +43,7 @@ pub spec fn Around.allows(self, right: Int, down: Int) -> Bool {
 
 // Where the bean tries to be after one step.
 pub fn Body.next(self, bean: Bean, gust: Gust, around: Around, edit dice: Dice) -> Body {
+  require @cell() is not none
   claim if result.y < @y { bean.is_lifted_by(gust) }
   claim around.allows(result.column() - @column(), result.row() - @row())
 
@@ -81,6 +82,7 @@ fn sideways_speed(body: Body, bean: Bean, gust: Gust, edit dice: Dice) -> Speed 
 // A bean whose way up or down is blocked may slip around the obstacle. Walls are more slippery than
 // beans, which is what keeps the sides of a cone moving. Returns whether it did.
 fn Body.slip(edit self, around: Around, edit dice: Dice) -> Bool {
+  require @cell() is not none
   claim if old @down >= 0 { @y >= old @y }
   claim @down == old @down
 
@@ -103,6 +105,7 @@ fn Body.slip(edit self, around: Around, edit dice: Dice) -> Bool {
 
 // Moves the body at its own speed, as far as its neighbors allow.
 fn Body.drift(edit self, around: Around) {
+  require @cell() is not none
   claim if old @down >= 0 { @y >= old @y }
 
   (column, row) = (@column(), @row())

@@ -56,6 +56,10 @@ pub fn Roaster.drop_batch(edit self) {
 }
 
 pub fn Roaster.step(edit self, setup: Setup) {
+  // Nothing that the player builds can stop the machine. Only its clock could, by running out.
+  require @roasting_steps < Int.max_value()
+  claim never panics
+
   claim (old self).steps_fairly_to(self, setup)
 
   // Whatever the air does, no bean turns lighter.
