@@ -182,12 +182,10 @@ pub fn Batch.step(edit self, walls: Field<Bool>, gusts: Field<Gust>) {
   }
 
   for id in 0..size {
+    // No bean's turn disturbs another, so those that are done still keep the rules.
     invariant every done in 0..id {
       moves_fairly((old @beans)[done], (old @places)[done], @places[done], walls, gusts)
-    }
-
-    invariant every done in 0..id {
-      roasts_fairly((old @beans)[done], @beans[done], (old @places)[done], gusts)
+        and roasts_fairly((old @beans)[done], @beans[done], (old @places)[done], gusts)
     }
 
     @step_bean(id, walls, gusts)
@@ -306,7 +304,6 @@ pub fn Batch.tray(self) -> List<BeanId> {
   var ids = List<BeanId>()
   for id, place in @places {
     invariant every other: BeanId { ids.has(other) == (other < id and @places[other] == :tray) }
-    invariant every listed in ids { listed < id }
     invariant every later in 0..ids.size {
       every earlier in 0..later { ids[earlier] != ids[later] }
     }

@@ -124,8 +124,6 @@ proof fn splits_at_middle(sorted: [Color], other: Grade) {
   }
 
   half = sorted.size / 2
-  count_join(sorted[..half + 1], sorted[half + 1..], color => Grade.of(color).palest < other.palest)
-  count_join(sorted[..half], sorted[half..], color => Grade.of(color).palest > other.palest)
   prove if Grade.of(sorted[half]).palest < other.palest {
     sorted[..half + 1].count(color => Grade.of(color).palest < other.palest) == half + 1
   }

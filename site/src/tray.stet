@@ -51,15 +51,12 @@ pub fn sections(batch: Batch) -> List<Section> {
   sorted = batch.tray()
   var found = List<Section>(), left = 0
   for k, grade in Grade.all {
-    invariant every section in found { holds_grade(section.beans, section.grade, batch) }
     invariant every id: BeanId {
       if batch.places[id] == :tray and Int(grade_of(id, batch)) < k {
         any section in found { section.beans.has(id) }
       }
     }
 
-    invariant are_in_order(found)
-    invariant left >= 0
     invariant every section in found {
       Int(section.grade) < k and 0 <= section.left and section.left + section.width() + gap <= left
     }
@@ -78,18 +75,7 @@ pub fn sections(batch: Batch) -> List<Section> {
     found.push(section)
   }
 
-  spec from_zero = found
-  shift = (left - gap) / 2
-  for k, edit section in found {
-    invariant every j in 0..found.size {
-      found[j].grade == from_zero[j].grade
-        and identical(found[j].beans, from_zero[j].beans)
-        and found[j].left == from_zero[j].left - (if j < k { shift } else { 0 })
-    }
-
-    section.left -= shift
-  }
-
+  for edit section in found { section.left -= (left - gap) / 2 }
   found
 }
 
@@ -175,11 +161,6 @@ pub fn spots(batch: Batch) -> List<Spot?> {
 
     for rank, id in section.beans {
       invariant are_from(found, row)
-      invariant every done in 0..k {
-        every other in row[done].beans { found[other] is not none }
-      }
-
-      invariant every done in 0..rank { found[section.beans[done]] is not none }
 
       found[id] = section.spot(rank)
     }
