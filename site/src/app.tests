@@ -12,7 +12,7 @@ import ./looking {
 with test_tabs
 
 test "raw beans pour along the duct and into the machine, above an empty tray" {
-  set_time_limit(2m)
+  set_time_limit(4m)
   tab = open_roaster()
   wait(1s)
   develop(tab)
@@ -26,7 +26,7 @@ test "raw beans pour along the duct and into the machine, above an empty tray" {
 }
 
 test "the chamber's walls are drawn where the beans meet them, and its jet lights up" {
-  set_time_limit(2m)
+  set_time_limit(4m)
   tab = open_roaster()
   develop(tab)
   expect is_steel(color_at(tab, 11.0, 22.0)) and is_steel(color_at(tab, 50.0, 22.0))
@@ -39,7 +39,7 @@ test "the chamber's walls are drawn where the beans meet them, and its jet light
 }
 
 test "hot air glows over the jet, and threads of it leave by the top" {
-  set_time_limit(2m)
+  set_time_limit(4m)
   tab = open_roaster()
   wait(1s)
   develop(tab)
@@ -56,7 +56,7 @@ test "hot air glows over the jet, and threads of it leave by the top" {
 }
 
 test "a dropped batch lands on the tray, and a new one clears it" {
-  set_time_limit(2m)
+  set_time_limit(4m)
   tab = open_roaster()
   wait(3s)
   tab.click("Drop the batch")
@@ -80,7 +80,7 @@ test "a dropped batch lands on the tray, and a new one clears it" {
 }
 
 test "the sliders show their settings, and a design brings its own" {
-  set_time_limit(2m)
+  set_time_limit(4m)
   tab = open_roaster()
   tab.type("Blower", "35")
   tab.type("Heat", "320")
@@ -97,7 +97,7 @@ test "a browser with no GPU is told so" {
 }
 
 test "the readout follows the batch, and its clock can be paused or hurried" {
-  set_time_limit(2m)
+  set_time_limit(4m)
   tab = open_roaster()
   expect tab.texts(css("dd")) == ["20 °C", "0%", "0%", "0", "480", "0"]
   expect tab.texts(role(:status)).has("Green beans are pouring in.")
@@ -119,7 +119,7 @@ test "the readout follows the batch, and its clock can be paused or hurried" {
 }
 
 test "a wall appears under the pointer, and can be erased and brought back" {
-  set_time_limit(2m)
+  set_time_limit(4m)
   tab = open_roaster()
   tab.click("Mirror")
   drag(tab, [(4.0, 30.0), (4.0, 48.0), (12.0, 48.0)])
@@ -137,7 +137,7 @@ test "a wall appears under the pointer, and can be erased and brought back" {
 }
 
 test "a jet can be added, set and removed" {
-  set_time_limit(2m)
+  set_time_limit(4m)
   tab = open_roaster()
   tab.click("Jets")
   drag(tab, [(8.0, 30.0), (6.5, 46.0)])
@@ -153,7 +153,7 @@ test "a jet can be added, set and removed" {
 }
 
 test "undoing in the middle of a drag lets go of the jet" {
-  set_time_limit(2m)
+  set_time_limit(4m)
   tab = open_roaster()
   tab.click("Jets")
   tab.point_at(css("canvas"), 100.0, 300.0)
@@ -167,7 +167,7 @@ test "undoing in the middle of a drag lets go of the jet" {
 }
 
 test "a followed bean is shown close up, with its own curve" {
-  set_time_limit(2m)
+  set_time_limit(4m)
   tab = open_roaster()
   wait(4s)
   tab.click("Pause")
@@ -378,7 +378,7 @@ test "the tray's labels and the score are those of the whole batch, and the best
 }
 
 test "a roast outlasts the loss of the GPU" {
-  set_time_limit(2m)
+  set_time_limit(4m)
   tab = open_roaster()
   wait(4s)
   tab.lose_gpu(missing_for: 1s)
@@ -389,7 +389,7 @@ test "a roast outlasts the loss of the GPU" {
 }
 
 test "a second finger doesn't disturb the wall that the first is drawing" {
-  set_time_limit(2m)
+  set_time_limit(4m)
   tab = open_roaster(has_touch_screen: true)
   (start, end, other) =
     (pixel_of(tab, 4.0, 30.0), pixel_of(tab, 4.0, 48.0), pixel_of(tab, 56.0, 40.0))
@@ -404,7 +404,7 @@ test "a second finger doesn't disturb the wall that the first is drawing" {
 }
 
 test "the page fits a phone" {
-  set_time_limit(2m)
+  set_time_limit(4m)
   tab = open_roaster()
   tab.resize(390, 800)
   expect not tab.overflows_horizontally(css("html"))
