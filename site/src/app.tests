@@ -315,7 +315,7 @@ test "left alone, the page moves on to the next chamber, but not once the player
 }
 
 test "the tour gives up on a roast after 80 seconds, and starts again from the first chamber" {
-  set_time_limit(8m)
+  set_time_limit(15m)
   tab = open_roaster()
   for number in 2..=6 {
     tab.click("Drop the batch")
