@@ -20,3 +20,18 @@ test "with no goal, a batch is judged by its middle bean, in whatever order they
   expect Cupping.of([700_000, 0, 500_000, 310_000, 1_000_000], none).grade == :medium
   expect Cupping.of([700_000, 320_000, 500_000, 310_000, 0], none).grade == :light
 }
+
+// The words that are said of perfect beans, with some of another color among them.
+fn words_for(perfect: Color, others: Int, other: Color, goal: Grade) -> Str {
+  colors: List<Color> = List.filled(480 - others, perfect) + List.filled(others, other)
+  Cupping.of(colors, goal).verdict.words
+}
+
+test words_for {
+  550_000, 0, 0, :medium          => "Sweet and even. You could sell this."
+  550_000, 1, 880_000, :medium    => "A good cup, with a few stragglers."
+  550_000, 60, 1_000_000, :medium => "A good cup, with a few stragglers."
+  550_000, 72, 0, :medium         => "A good cup, with a few stragglers."
+  375_000, 60, 1_000_000, :dark   => "Lighter than you were aiming for."
+  765_000, 72, 0, :light          => "Darker than you were aiming for."
+}
