@@ -34,6 +34,11 @@ pub fn Cupping.of(colors: [Color], goal: Grade?) -> Cupping {
 
   claim is_deserved(result.verdict, result.score, colors, result.grade)
 
+  // The highest praise is only for a batch that left no bean pale, and burnt none.
+  claim if result.verdict == :superb {
+    colors.all(color => Grade.of(color) is :light | :medium | :dark)
+  }
+
   // A player who lands every bean in the grade is praised, and is never told that it's muddled.
   claim if result.grade is :light | :medium | :dark
       and colors.all(color => Grade.of(color) == result.grade) {
