@@ -13,8 +13,8 @@ pub table Verdict | words: Str {
   uneven          | "Muddled. Some beans had far more heat than others."
   grassy          | "Grassy and sour. Too many beans stayed pale."
   ashy            | "Ashy. Too many beans burnt."
-  too_light       | "Even, but lighter than you were aiming for."
-  too_dark        | "Even, but darker than you were aiming for."
+  too_light       | "Lighter than you were aiming for."
+  too_dark        | "Darker than you were aiming for."
 }
 
 // With no goal, the batch is judged against the drinkable grade that's nearest its middle bean.
@@ -68,9 +68,10 @@ pub spec fn is_deserved(verdict: Verdict, score: Int, colors: [Color], goal: Gra
   many_pale = 4 * colors.count(color => color < 300_000) > colors.size
   many_burnt = 8 * colors.count(color => color >= 880_000) > colors.size
   is_sound = not many_pale and not many_burnt
+  is_flawless = score >= 85 and colors.all(color => 300_000 <= color < 880_000)
   match verdict {
-    :superb => is_sound and score >= 85
-    :good => is_sound and 70 <= score < 85
+    :superb => is_flawless
+    :good => is_sound and score >= 70 and not is_flawless
     :grassy => many_pale and not many_burnt
     :ashy => many_burnt and not many_pale
     :uneven => (many_pale and many_burnt) or (is_sound and score < 70)
@@ -150,12 +151,13 @@ fn score_for(colors: [Color], grade: Grade) -> Int {
 }
 
 fn verdict_for(colors: [Color], score: Int, reached: Grade, goal: Grade) -> Verdict {
-  is_pale = colors.count(color => Grade.of(color) == :pale) * 4 > colors.size
-  is_burnt = colors.count(color => Grade.of(color) == :burnt) * 8 > colors.size
+  pale = colors.count(color => Grade.of(color) == :pale)
+  burnt = colors.count(color => Grade.of(color) == :burnt)
+  (is_pale, is_burnt) = (pale * 4 > colors.size, burnt * 8 > colors.size)
   if is_pale and is_burnt { return :uneven }
   if is_pale { return :grassy }
   if is_burnt { return :ashy }
-  if score >= 85 { return :superb }
+  if score >= 85 and pale == 0 and burnt == 0 { return :superb }
   if score >= 70 { return :good }
   if reached == goal or score_for(colors, reached) < 70 { return :uneven }
   if reached.palest < goal.palest { :too_light } else { :too_dark }

@@ -11,7 +11,7 @@ test Cupping.of {
 
 expect histogram([0, 249_999, 250_000, 1_000_000], 4) == [2, 1, 0, 1]
 
-test "a batch that misses its goal is only called even if it is" {
+test "a batch that misses its goal is called muddled unless it's even" {
   expect Cupping.of([300_000, 300_000, 300_000, 870_000, 870_000], :dark).verdict == :uneven
   expect Cupping.of([300_000, 300_000, 300_000, 440_000, 440_000], :dark).verdict == :too_light
 }
