@@ -410,3 +410,15 @@ test "the page fits a phone" {
   expect not tab.overflows_horizontally(css("html"))
   expect tab.bounding_box(css("canvas")).width == 390.0
 }
+
+test "a double click on the main button counts as one press" {
+  set_time_limit(4m)
+  tab = open_roaster()
+  wait(3s)
+  tab.double_click(css("button.primary"))
+  wait(6s)
+  expect tab.is_visible("Batch 1") and tab.count(css(".score")) == 1
+
+  tab.double_click(css("button.primary"))
+  expect tab.is_visible("Batch 2") and tab.is_visible("Green beans are pouring in.")
+}
