@@ -87,6 +87,13 @@ pub fn drop_batch() {
 }
 
 pub fn new_batch() {
+  // A roast isn't thrown away before it has a score.
+  claim if old @judged is none { @batch_number == old @batch_number }
+
+  load_batch()
+}
+
+fn load_batch() {
   @batch_number +%= 1
   @world = World.new(@batch_number)
   @judged = none
@@ -96,7 +103,7 @@ pub fn new_batch() {
 
 pub fn start_from(design: Design) {
   @setup = Setup { ..Setup.of(design), goal: @setup.goal }
-  new_batch()
+  load_batch()
 }
 
 // Left alone, the page shows the tray for a while and then roasts in the next chamber.
