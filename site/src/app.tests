@@ -422,3 +422,11 @@ test "a double click on the main button counts as one press" {
   tab.double_click(css("button.primary"))
   expect tab.is_visible("Batch 2") and tab.is_visible("Green beans are pouring in.")
 }
+
+test "a press that comes while the batch is falling leaves it to be scored" {
+  tab = open_tab("/")
+  tab.click("Drop the batch")
+  expect tab.attribute("Dropping…", "aria-disabled") == "true"
+  tab.press_in("Dropping…", "enter")
+  expect tab.is_visible("Batch 1") and tab.is_focused("Dropping…")
+}

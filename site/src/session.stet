@@ -90,7 +90,7 @@ pub fn new_batch() {
   // A roast isn't thrown away before it has a score.
   claim if old @judged is none { @batch_number == old @batch_number }
 
-  load_batch()
+  if @judged is not none { load_batch() }
 }
 
 fn load_batch() {

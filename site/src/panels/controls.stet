@@ -51,14 +51,28 @@ pub view Controls() {
   </section>
 }
 
+// It stays one element as its job changes, so that it keeps the focus.
+view MainButton() {
+  <button
+    class="primary"
+    aria-disabled={session.report.phase == :dropping}
+    on.click={
+      // The second half of a double click would do the next job.
+      if event.click_count > 1 { return }
+      if session.is_roasting { session.drop_batch() } else { session.new_batch() }
+    }
+  >
+    match session.report.phase {
+      :loading | :roasting => "Drop the batch"
+      :dropping => "Dropping…"
+      :done => "New batch"
+    }
+  </button>
+}
+
 view Buttons() {
   <div class="buttons">
-    <button
-      class="primary"
-      on.click={if session.is_roasting { session.drop_batch() } else { session.new_batch() }}
-    >
-      if session.is_roasting { "Drop the batch" } else { "New batch" }
-    </button>
+    <MainButton/>
     <button
       class="icon ghost"
       aria-label="Pause"
