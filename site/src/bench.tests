@@ -19,3 +19,61 @@ test "undo takes back the last jet's setting, and leaves the other jet's" {
   tab.click("Undo")
   expect tab.value("Valve") == "30"
 }
+
+type Edit = valve(chamber.Percent) | aim(chamber.Aim) | next_jet | remove_jet | design(Design)
+type Edits = List<Edit> where it.size <= 10
+
+// Where each jet's knob is, which shows its place, its aim and its valve.
+fn knobs(tab: BrowserTab) -> List<List<Text?>> {
+  List.filled_by(tab.count(css(".handle")), k => {
+    knob = css(".handle:nth-of-type({k + 1}) circle")
+    [tab.attribute(knob, "cx"), tab.attribute(knob, "cy")]
+  })
+}
+
+// Returns the slider that it used, if any, and the jet that it was for.
+fn make(tab: BrowserTab, change: Edit) -> (Text, Int)? {
+  jets = tab.count(css(".handle"))
+  chosen = jets - tab.count(css(".chosen ~ .handle"))
+  match change {
+    :valve(percent) if jets > 0 => {
+      tab.type("Valve", "{percent}")
+      return ("Valve", chosen)
+    }
+    :aim(degrees) if jets > 0 => {
+      tab.type("Aim", "{degrees}")
+      return ("Aim", chosen)
+    }
+    :next_jet if jets > 1 => tab.click("Next jet")
+    :remove_jet if jets > 0 => tab.click("Remove jet")
+    :design(design) if design is :twins | :triplets => tab.click(design.title)
+    else => {}
+  }
+
+  none
+}
+
+test "each undo takes back one change, or one slider's run of them" (edits: Edits) {
+  set_time_limit(4m)
+  tab = open_twins()
+  var earlier = List<List<List<Text?>>>(), last_slider: (Text, Int)? = none
+  for change in edits {
+    before = knobs(tab)
+    slider = make(tab, change)
+    if knobs(tab) != before {
+      if slider is none or slider != last_slider { earlier.push(before) }
+      last_slider = slider
+    } else if change is :design(:twins | :triplets) {
+      last_slider = none
+    }
+  }
+
+  for before in reverse earlier {
+    tab.click("Undo")
+    expect knobs(tab) == before
+  }
+
+  // All that's left is the change from Fountain to Twins.
+  tab.click("Undo")
+  expect knobs(tab).size == 1 and tab.is_disabled("Undo")
+}
