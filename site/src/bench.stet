@@ -1,7 +1,7 @@
 // The state of the workbench: the tool in hand, what it's doing, and what can be undone.
 import extra/undo
 import ./board
-import ./chamber { Chamber, Jet, Point }
+import ./chamber { Aim, Chamber, Jet, Percent, Point }
 import ./designs { Design }
 import ./gesture { Gesture, Tool }
 import ./session
@@ -14,8 +14,11 @@ pub var chosen_jet = 0
 // Only the pointer that began a gesture can go on with it.
 data Held { pointer_id: Int, gesture: Gesture, before: Chamber }
 
+// The slider that made the last change, if one did.
+type Slider = valve(jet: Int) | aim(jet: Int)
+
 var held: Held? = none
-var is_sliding = false
+var sliding: Slider? = none
 var history = undo.History<Chamber>.new(max_steps: 50)
 
 pub live can_undo = @history.can_undo()
@@ -53,7 +56,7 @@ pub fn leave() { @pointer = none }
 
 // Every other change to the chamber does this first, since it could remove the jet that's held.
 fn let_go() {
-  @is_sliding = false
+  @sliding = none
   hand = @held.take() else return
   if hand.before != session.setup.chamber { @history.record(hand.before) }
 }
@@ -82,13 +85,19 @@ pub fn start_from(design: Design) {
 pub fn clear_walls() { change((edit built) => built = Chamber { jets: built.jets }) }
 pub fn remove_jet(k: Int) { change((edit built) => _ = built.jets.remove(k)) }
 
+pub fn set_valve(k: Int, strength: Percent) {
+  slide(:valve(k), (edit built) => built.jets[k].strength = strength)
+}
+
+pub fn set_aim(k: Int, aim: Aim) { slide(:aim(k), (edit built) => built.jets[k].aim = aim) }
+
 // A slider sends many small changes, which are undone as one.
-pub fn set_jet(k: Int, jet: Jet) {
-  was_sliding = @is_sliding
+fn slide(slider: Slider, make_change: fn(edit Chamber)) {
+  goes_on = @sliding == slider
   let_go()
   var built = session.setup.chamber
-  if not was_sliding { @history.record(built) }
-  built.jets[k] = jet
+  if not goes_on { @history.record(built) }
+  make_change(edit built)
   session.set_chamber(built)
-  @is_sliding = true
+  @sliding = slider
 }

@@ -87,7 +87,7 @@ view JetSettings(k: Int, jet: Jet) {
         max="100"
         step="1"
         value={jet.strength}
-        on.input={bench.set_jet(k, Jet { ..jet, strength: value })}
+        on.input={bench.set_valve(k, value)}
       />
     </label>
     <label class="slider">
@@ -99,7 +99,7 @@ view JetSettings(k: Int, jet: Jet) {
         min={-chamber.widest_aim}
         max={chamber.widest_aim}
         value={jet.aim}
-        on.input={bench.set_jet(k, Jet { ..jet, aim: value })}
+        on.input={bench.set_aim(k, value)}
       />
     </label>
     <button
