@@ -53,7 +53,9 @@ fn make(tab: BrowserTab, change: Edit) -> (Text, Int)? {
   none
 }
 
-test "each undo takes back one change, or one slider's run of them" (edits: Edits) {
+test "each undo takes back one change, or one slider's run of them, and redo restores it" (
+  edits: Edits,
+) {
   set_time_limit(4m)
   tab = open_twins()
   var earlier = List<List<List<Text?>>>(), last_slider: (Text, Int)? = none
@@ -68,6 +70,7 @@ test "each undo takes back one change, or one slider's run of them" (edits: Edit
     }
   }
 
+  latest = knobs(tab)
   for before in reverse earlier {
     tab.click("Undo")
     expect knobs(tab) == before
@@ -76,4 +79,17 @@ test "each undo takes back one change, or one slider's run of them" (edits: Edit
   // All that's left is the change from Fountain to Twins.
   tab.click("Undo")
   expect knobs(tab).size == 1 and tab.is_disabled("Undo")
+
+  for version in earlier + [latest] {
+    tab.click("Redo")
+    expect knobs(tab) == version
+  }
+}
+
+test "a change that's undone by mistake can be brought back" {
+  tab = open_twins()
+  tab.type("Valve", "30")
+  tab.press("ctrl+z")
+  tab.press("ctrl+shift+z")
+  expect tab.value("Valve") == "30" and tab.is_disabled("Redo")
 }
