@@ -8,10 +8,11 @@ import ./panels/workshop { Workshop }
 import ./session
 import ./stage { Stage }
 
-type Shortcut = undo | pause | fast_forward
+type Shortcut = undo | redo | pause | fast_forward
 
 const commands: List<Command<Shortcut>> = [
   Command { id: :undo, label: "Undo", keys: "mod+z" },
+  Command { id: :redo, label: "Redo", keys: "mod+shift+z" },
   Command { id: :pause, label: "Pause", keys: "p" },
   Command { id: :fast_forward, label: "Fast forward", keys: "f" },
 ]
@@ -19,6 +20,7 @@ const commands: List<Command<Shortcut>> = [
 fn run(shortcut: Shortcut) {
   match shortcut {
     :undo => bench.undo_change()
+    :redo => bench.redo_change()
     :pause => session.toggle_pause()
     :fast_forward => session.toggle_fast()
   }

@@ -22,6 +22,7 @@ var sliding: Slider? = none
 var history = undo.History<Chamber>.new(max_steps: 50)
 
 pub live can_undo = @history.can_undo()
+pub live can_redo = @history.can_redo()
 
 pub fn pick(next: Tool) { @tool = next }
 pub fn toggle_mirror() { @is_mirrored = not @is_mirrored }
@@ -73,6 +74,14 @@ pub fn undo_change() {
   let_go()
   var built = session.setup.chamber
   @history.undo(edit built)
+  session.set_chamber(built)
+  @chosen_jet = 0
+}
+
+pub fn redo_change() {
+  let_go()
+  var built = session.setup.chamber
+  if not @history.redo(edit built) { return }
   session.set_chamber(built)
   @chosen_jet = 0
 }

@@ -66,6 +66,15 @@ view Edits() {
     </button>
     <button
       class="icon ghost small"
+      aria-label="Redo"
+      data-tip="Redo"
+      disabled={not bench.can_redo}
+      on.click={bench.redo_change()}
+    >
+      <Icon name={icons.redo_2}/>
+    </button>
+    <button
+      class="icon ghost small"
       aria-label="Clear the walls"
       data-tip="Clear the walls"
       on.click={bench.clear_walls()}
