@@ -430,3 +430,21 @@ test "a press that comes while the batch is falling leaves it to be scored" {
   tab.press_in("Dropping…", "enter")
   expect tab.is_visible("Batch 1") and tab.is_focused("Dropping…")
 }
+
+// Drops the batch, and waits for the tour to start the one with this number.
+fn skip_to_batch(tab: BrowserTab, number: Int) {
+  tab.click("Drop the batch")
+  expect becomes_true(20s, () => tab.is_visible("Batch {number}"))
+}
+
+test "a jet's settings still show when the tour moves on to a chamber with fewer jets" {
+  set_time_limit(4m)
+  tab = open_roaster()
+  skip_to_batch(tab, 2)
+  tab.click("Jets")
+  tab.click("Next jet")
+  expect tab.texts(css(".jet output")) == ["100%", "-4°"]
+
+  skip_to_batch(tab, 3)
+  expect tab.texts(css(".jet output")) == ["100%", "0°"]
+}
