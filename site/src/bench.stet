@@ -11,6 +11,9 @@ pub var is_mirrored = false
 pub var pointer: Point? = none
 pub var chosen_jet = 0
 
+// If there are any jets, one of them is chosen, whatever has changed the chamber.
+tested claim 0 <= @chosen_jet < max(session.setup.chamber.jets.size, 1)
+
 // Only the pointer that began a gesture can go on with it.
 data Held { pointer_id: Int, gesture: Gesture, before: Chamber }
 
