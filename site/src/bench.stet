@@ -9,7 +9,8 @@ import ./session
 pub var tool = Tool.pen
 pub var is_mirrored = false
 pub var pointer: Point? = none
-pub var chosen_jet = 0
+var last_chosen_jet = 0
+pub live chosen_jet = @last_chosen_jet.clamp(0, max(session.setup.chamber.jets.size - 1, 0))
 
 // If there are any jets, one of them is chosen, whatever has changed the chamber.
 tested claim 0 <= @chosen_jet < max(session.setup.chamber.jets.size, 1)
@@ -29,7 +30,7 @@ pub live can_redo = @history.can_redo()
 
 pub fn pick(next: Tool) { @tool = next }
 pub fn toggle_mirror() { @is_mirrored = not @is_mirrored }
-pub fn choose_jet(k: Int) { @chosen_jet = k }
+pub fn choose_jet(k: Int) { @last_chosen_jet = k }
 
 pub fn press(pointer_id: Int, at: Point) {
   if @tool == :lens { session.follow_bean_at(at) }
@@ -37,7 +38,7 @@ pub fn press(pointer_id: Int, at: Point) {
   before = session.setup.chamber
   var built = before
   gesture = Gesture.begin(@tool, at, edit built) else return
-  @chosen_jet = gesture.jet() else @chosen_jet
+  @last_chosen_jet = gesture.jet() else @chosen_jet
   @held = Held { pointer_id, gesture, before }
   session.set_chamber(built)
   move(pointer_id, at)
@@ -70,7 +71,6 @@ fn change(make_change: fn(edit Chamber)) {
   var built = session.setup.chamber
   @history.change(edit built, make_change)
   session.set_chamber(built)
-  @chosen_jet = @chosen_jet.clamp(0, max(built.jets.size - 1, 0))
 }
 
 pub fn undo_change() {
@@ -78,7 +78,7 @@ pub fn undo_change() {
   var built = session.setup.chamber
   @history.undo(edit built)
   session.set_chamber(built)
-  @chosen_jet = 0
+  @last_chosen_jet = 0
 }
 
 pub fn redo_change() {
@@ -86,7 +86,7 @@ pub fn redo_change() {
   var built = session.setup.chamber
   if not @history.redo(edit built) { return }
   session.set_chamber(built)
-  @chosen_jet = 0
+  @last_chosen_jet = 0
 }
 
 pub fn start_from(design: Design) {
