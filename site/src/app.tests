@@ -448,3 +448,10 @@ test "a jet's settings still show when the tour moves on to a chamber with fewer
   skip_to_batch(tab, 3)
   expect tab.texts(css(".jet output")) == ["100%", "0°"]
 }
+
+test "the tour goes on after keys and buttons that change nothing in the roaster" {
+  set_time_limit(4m)
+  tab = open_roaster()
+  tab.press("ctrl+z")
+  skip_to_batch(tab, 2)
+}
