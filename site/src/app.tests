@@ -1,5 +1,6 @@
 import shading { vec2 }
 import test_tabs { becomes_true, BrowserTab, css, open_tab, role, wait }
+import ./gesture { Tool }
 import ./puffs { Puff }
 import ./roaster { Setup }
 import ./world { World }
@@ -452,6 +453,12 @@ test "a jet's settings still show when the tour moves on to a chamber with fewer
 test "the tour goes on after keys and buttons that change nothing in the roaster" {
   set_time_limit(4m)
   tab = open_roaster()
-  tab.press("ctrl+z")
+  for key in ["ctrl+z", "ctrl+shift+z", "p", "p", "f", "f"] { tab.press(key) }
+  for tool in Tool.all {
+    tab.click(tool.title)
+    tab.hover(css("canvas"))
+  }
+
+  for button in ["Mirror", "Sound"] { tab.click(button) }
   skip_to_batch(tab, 2)
 }
