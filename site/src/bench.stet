@@ -76,7 +76,7 @@ fn change(make_change: fn(edit Chamber)) {
 pub fn undo_change() {
   let_go()
   var built = session.setup.chamber
-  @history.undo(edit built)
+  if not @history.undo(edit built) { return }
   session.set_chamber(built)
   @last_chosen_jet = 0
 }
