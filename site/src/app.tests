@@ -462,3 +462,15 @@ test "the tour goes on after keys and buttons that change nothing in the roaster
   for button in ["Mirror", "Sound"] { tab.click(button) }
   skip_to_batch(tab, 2)
 }
+
+test "the tour waits while a bean is being followed" {
+  set_time_limit(4m)
+  tab = open_roaster()
+  wait(3s)
+  tab.click("Follow")
+  tab.click("Drop the batch")
+  wait(7s)
+  drag(tab, [(30.0, 66.0)])
+  wait(11s)
+  expect tab.is_visible("Batch 1") and tab.count(css("p.followed")) == 1
+}
