@@ -463,14 +463,19 @@ test "the tour goes on after keys and buttons that change nothing in the roaster
   skip_to_batch(tab, 2)
 }
 
-test "the tour waits while a bean is being followed" {
+test "the tour waits for just as long as a bean is being followed" {
   set_time_limit(4m)
+  is_picked_on_tray = each(false, true)
   tab = open_roaster()
   wait(3s)
   tab.click("Follow")
+  if not is_picked_on_tray { drag(tab, [(30.0, 45.0)]) }
   tab.click("Drop the batch")
   wait(7s)
-  drag(tab, [(30.0, 66.0)])
+  if is_picked_on_tray { drag(tab, [(30.0, 66.0)]) }
   wait(11s)
   expect tab.is_visible("Batch 1") and tab.count(css("p.followed")) == 1
+
+  drag(tab, [(3.0, 10.0)])
+  expect becomes_true(11s, () => tab.is_visible("Batch 2"))
 }
