@@ -108,7 +108,7 @@ pub fn start_from(design: Design) {
 
 // Left alone, the page shows the tray for a while and then roasts in the next chamber.
 task tour {
-  run while @judged is not none and not @is_paused and @touring is some(design)
+  run while @judged is not none and not @is_paused and @followed is none and @touring is some(design)
 
   await sleep(10s)
   next = Design.all[(Int(design) + 1) % Design.all.size]
