@@ -479,3 +479,10 @@ test "the tour waits for just as long as a bean is being followed" {
   drag(tab, [(3.0, 10.0)])
   expect becomes_true(11s, () => tab.is_visible("Batch 2"))
 }
+
+test "a key that's held down switches only once" {
+  tab = open_tab("/")
+  tab.key_down("p")
+  tab.key_repeat("p")
+  expect tab.attribute("Pause", "aria-pressed") == "true"
+}
