@@ -481,8 +481,15 @@ test "the tour waits for just as long as a bean is being followed" {
 }
 
 test "a key that's held down switches only once" {
+  (key, switch) = each(("p", "Pause"), ("f", "Fast forward"))
   tab = open_tab("/")
-  tab.key_down("p")
-  tab.key_repeat("p")
-  expect tab.attribute("Pause", "aria-pressed") == "true"
+  for state in ["true", "false"] {
+    tab.key_down(key)
+    for _ in 0..3 {
+      tab.key_repeat(key)
+      expect tab.attribute(switch, "aria-pressed") == state
+    }
+
+    tab.key_up(key)
+  }
 }
