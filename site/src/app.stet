@@ -17,12 +17,12 @@ const commands: List<Command<Shortcut>> = [
   Command { id: :fast_forward, label: "Fast forward", keys: "f" },
 ]
 
-fn run(shortcut: Shortcut) {
+fn run(shortcut: Shortcut, is_repeat: Bool) {
   match shortcut {
     :undo => bench.undo_change()
     :redo => bench.redo_change()
-    :pause => session.toggle_pause()
-    :fast_forward => session.toggle_fast()
+    :pause => if not is_repeat { session.toggle_pause() }
+    :fast_forward => if not is_repeat { session.toggle_fast() }
   }
 }
 
@@ -31,7 +31,9 @@ view Page() {
 
   <main
     class="dark"
-    on.keydown={if @listener.press(event, commands) is some(shortcut) { run(shortcut) }}
+    on.keydown={
+      if @listener.press(event, commands) is some(shortcut) { run(shortcut, event.repeat) }
+    }
   >
     <header>
       <h1>"Beans on a Cushion"</h1>
