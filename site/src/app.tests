@@ -493,3 +493,13 @@ test "a key that's held down switches only once" {
     tab.key_up(key)
   }
 }
+
+test "a knob that reaches past the window's frame can still be turned" {
+  set_time_limit(4m)
+  tab = open_roaster()
+  tab.click("Jets")
+  drag(tab, [(10.5, 8.0)])
+  tab.type("Valve", "100")
+  drag(tab, [(10.5, -4.0), (17.5, 0.0)])
+  expect tab.value("Aim") == "45"
+}

@@ -42,3 +42,9 @@ test "there's a limit to the number of jets" {
   for k in 0..6 { stroke(edit built, :jets, [(5.0 + F64(k) * 9.0, 40.0)]) }
   expect built.jets.size == 4
 }
+
+test "a press on a jet's body moves that jet, even under another's knob" {
+  var built = Chamber { jets: [Jet { column: 30, row: 50 }, Jet { column: 30, row: 40 }] }
+  stroke(edit built, :jets, [(30.5, 41.0), (20.5, 41.0)])
+  expect built.jets == [Jet { column: 30, row: 50 }, Jet { column: 20, row: 40 }]
+}
