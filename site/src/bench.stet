@@ -1,6 +1,5 @@
 // The state of the workbench: the tool in hand, what it's doing, and what can be undone.
 import extra/undo
-import ./board
 import ./chamber { Aim, Chamber, Jet, Percent, Point }
 import ./designs { Design }
 import ./gesture { Gesture, Tool }
@@ -34,7 +33,7 @@ pub fn choose_jet(k: Int) { @last_chosen_jet = k }
 
 pub fn press(pointer_id: Int, at: Point) {
   if @tool == :lens { session.follow_bean_at(at) }
-  if @held is not none or not board.is_near(at.x, at.y) { return }
+  if @held is not none { return }
   before = session.setup.chamber
   var built = before
   gesture = Gesture.begin(@tool, at, edit built) else return

@@ -1,5 +1,6 @@
 // What a press and a drag do to the chamber.
 import vectors { vec2 }
+import ./board
 import ./chamber { Chamber, Jet, Point }
 
 pub table Tool | title: Str | hint: Str {
@@ -40,6 +41,7 @@ fn with_knob_at(jet: Jet, knob: Point) -> Jet {
 
 // Starts a gesture, unless there's nothing for the tool to do there.
 pub fn Gesture.begin(tool: Tool, at: Point, edit built: Chamber) -> Gesture? {
+  if not board.is_near(at.x, at.y) { return none }
   match tool {
     :pen => :drawing(at)
     :ruler => :ruling(at, built)

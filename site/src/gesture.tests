@@ -48,3 +48,27 @@ test "a press on a jet's body moves that jet, even under another's knob" {
   stroke(edit built, :jets, [(30.5, 41.0), (20.5, 41.0)])
   expect built.jets == [Jet { column: 30, row: 50 }, Jet { column: 20, row: 40 }]
 }
+
+test "wherever the jets are, a press right on a knob or a body takes hold of it" (
+  jets: chamber.Jets,
+) {
+  // Each jet's knob, and then its body.
+  handles = jets.flat_map(jet => [knob_of(jet), jet.mouth() + vec2(0.0, 1.0)])
+  for n, at in handles {
+    var built = Chamber { jets }
+    (k, is_knob) = match Gesture.begin(:jets, at, edit built) {
+      some(:aiming(jet)) => (jet, true)
+      some(:moving(jet, _)) => (jet, false)
+      else => panic("handle {n} can't be held")
+    }
+
+    // Two can be in just the same place, and then either will do.
+    expect built.jets == jets and handles[2 * k + (if is_knob { 0 } else { 1 })] == at
+  }
+}
+
+test "no tool builds anything from a press that's outside the window" {
+  var built = Chamber {}
+  stroke(edit built, each(Tool.all), [(30.0, 66.0), (30.0, 30.0)])
+  expect built == Chamber {}
+}
