@@ -41,24 +41,31 @@ fn with_knob_at(jet: Jet, knob: Point) -> Jet {
 
 // Starts a gesture, unless there's nothing for the tool to do there.
 pub fn Gesture.begin(tool: Tool, at: Point, edit built: Chamber) -> Gesture? {
+  // A knob can reach outside the window.
+  if tool == :jets and grab_jet(at, built.jets) is some(gesture) { return gesture }
   if not board.is_near(at.x, at.y) { return none }
   match tool {
     :pen => :drawing(at)
     :ruler => :ruling(at, built)
     :eraser => :erasing(at)
-    :jets => grab_jet(at, edit built)
+    :jets => add_jet(edit built)
     :lens => none
   }
 }
 
-fn grab_jet(at: Point, edit built: Chamber) -> Gesture? {
-  for k, jet in built.jets {
-    to_knob = (knob_of(jet) - at).length()
-    to_body = (jet.mouth() + vec2(0.0, 1.0) - at).length()
-    if min(to_knob, to_body) > grab_radius { continue }
-    return if to_knob < to_body { :aiming(k) } else { :moving(k, jet.mouth() - at) }
+// Takes hold of the nearest knob or body, if there's one within reach.
+fn grab_jet(at: Point, jets: [Jet]) -> Gesture? {
+  var handles = List<(Point, Gesture)>()
+  for k, jet in jets {
+    handles.push((jet.mouth() + vec2(0.0, 1.0), :moving(k, jet.mouth() - at)))
+    handles.push((knob_of(jet), :aiming(k)))
   }
 
+  (place, gesture) = try handles.min_by(handle => (handle.0 - at).length())
+  if (place - at).length() <= grab_radius { gesture } else { none }
+}
+
+fn add_jet(edit built: Chamber) -> Gesture? {
   if built.jets.size == chamber.most_jets { return none }
   built.jets.push(Jet { column: 30, row: 30, strength: 60 })
   :moving(built.jets.size - 1, vec2(0.0, -1.0))
