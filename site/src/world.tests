@@ -86,3 +86,11 @@ test "a trail is the followed bean's last eight seconds, and starts again for an
   world.follow_bean_at(world.figures[8].at)
   expect world.followed == 8 and world.trail.is_empty()
 }
+
+test "beans that are pinned over a weak jet aren't said to circulate" {
+  set_time_limit(2m)
+  setup = Setup { ..Setup.of(:fountain), blower: 30 }
+  var world = World.new(1)
+  for _ in 0..25 * 60 { world.step(setup) }
+  expect world.report().circulating == 0
+}
