@@ -1,6 +1,7 @@
 import vectors { vec2 }
 import ./puffs { Kind }
 import ./report { Advice }
+import ./designs
 
 // Each piece of advice that a roast gives, in the order that they first come up.
 fn advice_for(setup: Setup, seconds: Int) -> List<Advice> {
@@ -93,4 +94,42 @@ test "beans that are pinned over a weak jet aren't said to circulate" {
   var world = World.new(1)
   for _ in 0..25 * 60 { world.step(setup) }
   expect world.report().circulating == 0
+}
+
+// The most that a bean has risen, in thousandths of a cell, given its depth at each step.
+fn greatest_rise(depths: [Int]) -> Int {
+  var lowest = 0, rise = 0
+  for depth in depths {
+    lowest = max(lowest, depth)
+    rise = max(rise, lowest - depth)
+  }
+
+  rise
+}
+
+test "a bean is said to circulate if it has lately been carried up, and not if it has only shaken" {
+  set_time_limit(4m)
+  setup = Setup {
+    ..Setup.of(each(designs.Design.fountain, designs.Design.bucket)),
+    blower: each(30, 45, 60),
+  }
+
+  var world = World.new(1), paths = List.filled(batch.size, List<Int>())
+  for _ in 0..16 * 60 {
+    for id, place in world.roaster.batch.places {
+      if place is :chamber(body) { paths[id].push(body.y) }
+    }
+
+    world.step(setup)
+  }
+
+  expect world.report().census.chamber == batch.size
+  for id, path in paths {
+    lately = greatest_rise(path[path.size - 10 * 60..])
+    if world.journal.is_circulating(id, world.roaster.roasting_steps) {
+      expect greatest_rise(path) >= 2000 and lately > 0
+    } else {
+      expect lately < 4000
+    }
+  }
 }
