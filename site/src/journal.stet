@@ -1,6 +1,7 @@
 // What has happened to each bean so far, for the chart and the advice.
 import ./batch { Batch, BeanId }
 import ./bean
+import ./motion
 import ./roaster { Roaster, steps_a_second }
 
 // Each bean's temperature in degrees, or none if it wasn't in the chamber, and the range that holds
@@ -10,12 +11,16 @@ pub data Entry { second: Int, beans: List<Int?>, low: Int, middle: Int, high: In
 // A roast can be left on for ever, so a full journal forgets every other entry.
 const most_entries = 200
 
-// A bean counts as circulating if the air has carried it upward within this many steps.
+// A bean counts as circulating if it has finished a climb of this height within this many steps.
+// One that's pinned over a jet shakes, but gets nowhere.
+const shortest_climb = 3 * motion.cell_size
 const memory_steps = 10 * steps_a_second
 
+// `lowest` is the furthest down that each bean has been since its last climb.
 pub type Journal {
   pub readonly entries: List<Entry> = [],
   last_climbs: List<Int?> = List.filled(batch.size, none),
+  lowest: List<Int> = List.filled(batch.size, 0),
   seconds_apart: Int = 1,
 }
 
@@ -26,12 +31,17 @@ pub fn Journal.record(edit self, roaster: Roaster) {
   if roaster.phase != :roasting { return }
   now = roaster.roasting_steps
   for id, place in roaster.batch.places {
-    if place is :chamber(body) and body.down < -50 { @last_climbs[id] = now }
+    if place is :chamber(body) { @track(id, body.y, now) }
   }
 
   if now % (@seconds_apart * steps_a_second) == 0 {
     @add_entry(roaster.batch, now / steps_a_second)
   }
+}
+
+fn Journal.track(edit self, id: Int, y: Int, now: Int) {
+  @lowest[id] = max(@lowest[id], y)
+  if @lowest[id] - y >= shortest_climb { (@last_climbs[id], @lowest[id]) = (now, y) }
 }
 
 fn Journal.add_entry(edit self, beans: Batch, second: Int) {

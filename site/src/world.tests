@@ -1,7 +1,7 @@
 import vectors { vec2 }
 import ./puffs { Kind }
 import ./report { Advice }
-import ./designs
+import ./designs { Design }
 
 // Each piece of advice that a roast gives, in the order that they first come up.
 fn advice_for(setup: Setup, seconds: Int) -> List<Advice> {
@@ -109,10 +109,7 @@ fn greatest_rise(depths: [Int]) -> Int {
 
 test "a bean is said to circulate if it has lately been carried up, and not if it has only shaken" {
   set_time_limit(4m)
-  setup = Setup {
-    ..Setup.of(each(designs.Design.fountain, designs.Design.bucket)),
-    blower: each(30, 45, 60),
-  }
+  setup = Setup { ..Setup.of(each(Design.fountain, Design.bucket)), blower: each(30, 45, 60) }
 
   var world = World.new(1), paths = List.filled(batch.size, List<Int>())
   for _ in 0..16 * 60 {
