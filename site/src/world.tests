@@ -130,3 +130,14 @@ test "a bean is said to circulate if it has lately been carried up, and not if i
     }
   }
 }
+
+test "beans that have cooled on the tray aren't said to be hot" {
+  set_time_limit(2m)
+  setup = Setup.of(:fountain)
+  var world = World.new(1)
+  for _ in 0..8 * 60 { world.step(setup) }
+  world.drop_batch()
+  for _ in 0..7 * 60 { world.step(setup) }
+  expect world.roaster.batch.beans.all(one => one.temperature == 20_000)
+  expect world.report().celsius == 20
+}
