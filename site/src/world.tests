@@ -141,3 +141,18 @@ test "beans that have cooled on the tray aren't said to be hot" {
   expect world.roaster.batch.beans.all(one => one.temperature == 20_000)
   expect world.report().celsius == 20
 }
+
+test "the temperature that's reported is always that of the chamber's middle bean" {
+  set_time_limit(2m)
+  setup = Setup.of(:fountain)
+  var world = World.new(1)
+  for step in 0..14 * 60 {
+    if step == 8 * 60 { world.drop_batch() }
+    world.step(setup)
+    celsius = world.report().celsius
+    degrees = world.roaster.batch.in_chamber().map(one => one.temperature / 1000)
+    expect 2 * degrees.count(other => other < celsius) <= degrees.size
+    expect 2 * degrees.count(other => other > celsius) <= degrees.size
+    expect if degrees.is_empty() { celsius == 20 } else { degrees.has(celsius) }
+  }
+}
