@@ -7,7 +7,7 @@ import ./roaster { Phase, Roaster }
 
 const color_bins = 32
 
-// `celsius` is the middle bean's temperature, when the journal last looked in the chamber.
+// `celsius` is the temperature of the chamber's middle bean. Those outside it are all cold.
 // `colors` is a histogram of the whole batch.
 pub data Report {
   phase: Phase,
@@ -26,6 +26,7 @@ pub data Report {
 pub fn Report.of(machine: Roaster, journal: Journal) -> Report {
   (beans, places) = (machine.batch.beans, machine.batch.places)
   raw_weight = beans.sum(one => one.dry_mass + bean.raw_water)
+  temperatures = machine.batch.in_chamber().map(one => one.temperature).sorted()
   var circulating = 0
   for id, place in places {
     if place is :chamber(_) and journal.is_circulating(id, machine.roasting_steps) {
@@ -37,7 +38,7 @@ pub fn Report.of(machine: Roaster, journal: Journal) -> Report {
     phase: machine.phase,
     seconds: machine.roasting_steps / roaster.steps_a_second,
     census: machine.batch.census(),
-    celsius: journal.entries.last()?.middle else (bean.room_temperature / bean.degree),
+    celsius: (temperatures.get(temperatures.size / 2) else bean.room_temperature) / bean.degree,
     percent_lighter: (raw_weight - beans.sum(one => one.weight())) * 100 / raw_weight,
     circulating,
     scorching: beans.count(one => one.temperature > bean.scorch_temperature),
