@@ -503,3 +503,15 @@ test "a knob that reaches past the window's frame can still be turned" {
   drag(tab, [(10.5, -4.0), (17.5, 0.0)])
   expect tab.value("Aim") == "45"
 }
+
+test "a wall that the player drew is still there after a reload, and no tour replaces it" {
+  set_time_limit(4m)
+  tab = open_roaster()
+  drag(tab, [(4.0, 30.0), (4.0, 48.0)])
+  tab.reload()
+  tab.set_gpu_drawing(false)
+  tab.click("Drop the batch")
+  wait(18s)
+  develop(tab)
+  expect is_steel(color_at(tab, 4.0, 40.0)) and tab.is_visible("Batch 1")
+}
