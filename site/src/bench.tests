@@ -93,3 +93,23 @@ test "a change that's undone by mistake can be brought back" {
   tab.press("ctrl+shift+z")
   expect tab.value("Valve") == "30" and tab.is_disabled("Redo")
 }
+
+test "a reload brings back all that the player has set" (
+  edits: Edits,
+  blower: chamber.Percent,
+  is_by_hand: Bool,
+) {
+  set_time_limit(4m)
+  tab = open_twins()
+  tab.type("Blower", "{blower}")
+  tab.type("Heat", "300")
+  goal = if is_by_hand { "By hand" } else { "Dark" }
+  tab.click(goal)
+  for change in edits { _ = make(tab, change) }
+  before = (knobs(tab), tab.texts(css("[aria-label=Roaster] output")))
+
+  tab.reload()
+  tab.click("Jets")
+  expect (knobs(tab), tab.texts(css("[aria-label=Roaster] output"))) == before
+  expect tab.attribute(goal, "aria-pressed") == "true"
+}
