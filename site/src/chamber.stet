@@ -1,4 +1,5 @@
 // What the player designs: the chamber's walls and its jets.
+import json { Json }
 import vectors { Vec2, vec2 }
 import ./board { Cell, Field }
 
@@ -24,6 +25,7 @@ pub type Percent = Int where 0 <= it <= 100
 // A jet is a solid block that blows from its top. `column` and `row` are the middle of its top row,
 // and `strength` is how far its valve is open.
 pub data Jet { column: JetColumn, row: JetRow, aim: Aim = 0, strength: Percent = 100 }
+pub Jet is Json
 
 // The jet whose mouth is as near to this point as a jet's can be.
 pub fn Jet.moved_to(self, mouth: Point) -> Jet {
@@ -46,6 +48,7 @@ pub type Jets = List<Jet> where it.size <= most_jets
 // `depths` says how far the middle of each cell is inside a wall, and is negative outside one. That
 // keeps the outline of a stroke, so it can be drawn smoothly.
 pub data Chamber { depths: Field<F64> = List.filled(board.cell_count, -2.0), jets: Jets = [] }
+pub Chamber is Json
 
 pub const wall_radius = 1.2
 

@@ -1,4 +1,5 @@
 // The names that roasters give to colors.
+import json { Json }
 import ./bean { Color }
 
 // Each grade runs from its own `palest` color up to the next one's.
@@ -9,6 +10,8 @@ pub table Grade | title: Str | palest: Color {
   dark          | "Dark"     | 650_000
   burnt         | "Burnt"    | 880_000
 }
+
+pub Grade is Json
 
 pub fn Grade.of(color: Color) -> Grade {
   claim result.palest <= color

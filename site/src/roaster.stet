@@ -1,5 +1,6 @@
 // The whole machine. It blows air through the chamber, and lets the air and the beans act on each
 // other.
+import json { Json }
 import ./air { Air, Blast, Filling }
 import ./batch { Batch }
 import ./bean { Bean, Gust }
@@ -20,6 +21,7 @@ pub type Celsius = Int where coolest <= it <= hottest
 
 // All that the player controls. With no `goal`, the batch stays in until it's dropped by hand.
 pub data Setup { chamber: Chamber, blower: Percent, celsius: Celsius, goal: Grade? = :medium }
+pub Setup is Json
 
 pub fn Setup.of(design: Design) -> Setup {
   Setup { chamber: design.chamber(), blower: design.blower, celsius: design.celsius }

@@ -1,4 +1,5 @@
 // The page's state: the player's settings, and the batch that's in the roaster.
+import storage
 import ./batch { BeanId }
 import ./bean { Bean }
 import ./chamber { Chamber, Percent, Point }
@@ -10,7 +11,10 @@ import ./roaster { Celsius, Setup }
 import ./tray { Section }
 import ./world { World }
 
-pub var setup = Setup.of(:fountain)
+// The player's setup as they last left it. Each tab goes its own way, and the latest change is kept.
+live saved = storage.slot("setup", Setup.of(:fountain))
+
+pub var setup = @saved.value
 pub var world = World.new(1)
 pub var batch_number: u32 = 1
 pub var judged: Cupping? = none
@@ -19,7 +23,7 @@ pub var is_paused = false
 pub var is_fast = false
 
 // The design that a tour has reached. The tour ends when the player changes a setting or a wall.
-var touring: Design? = :fountain
+var touring: Design? = if @saved.found is none { :fountain } else { none }
 const longest_toured_seconds = 80
 
 pub data Followed { id: BeanId, bean: Bean }
@@ -104,6 +108,13 @@ fn load_batch() {
 pub fn start_from(design: Design) {
   @setup = Setup { ..Setup.of(design), goal: @setup.goal }
   load_batch()
+}
+
+task save {
+  run while @touring is none
+  restart on @setup
+
+  @saved.set(@setup)
 }
 
 // Left alone, the page shows the tray for a while and then roasts in the next chamber.
