@@ -5,8 +5,8 @@ import ./roaster { Setup }
 import ./world { World }
 
 // Drawing is slow without a real GPU, so it's only turned on by `develop`.
-pub fn open_roaster(has_touch_screen: Bool = false) -> BrowserTab {
-  tab = open_blank_tab()
+pub fn open_roaster(has_touch_screen: Bool = false, browser: Str = "tab") -> BrowserTab {
+  tab = open_blank_tab(browser: browser)
   tab.add_gpu()
   if has_touch_screen { tab.add_touch_screen() }
   tab.resize(1100, 640)

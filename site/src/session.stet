@@ -11,7 +11,8 @@ import ./roaster { Celsius, Setup }
 import ./tray { Section }
 import ./world { World }
 
-// The player's setup as they last left it. Each tab goes its own way, and the latest change is kept.
+// The player's setup as they last left it. Each tab goes its own way, and the latest change is
+// kept.
 live saved = storage.slot("setup", Setup.of(:fountain))
 
 pub var setup = @saved.value
@@ -119,7 +120,10 @@ task save {
 
 // Left alone, the page shows the tray for a while and then roasts in the next chamber.
 task tour {
-  run while @judged is not none and not @is_paused and @followed is none and @touring is some(design)
+  run while @judged is not none
+    and not @is_paused
+    and @followed is none
+    and @touring is some(design)
 
   await sleep(10s)
   next = Design.all[(Int(design) + 1) % Design.all.size]

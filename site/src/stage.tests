@@ -1,5 +1,9 @@
-import test_tabs { BrowserTab, css }
-import ./looking { color_at, develop, is_enamel, is_steel, open_roaster }
+import json
+import test_tabs { BrowserTab, css, wait }
+import ./chamber
+import ./gesture { Tool }
+import ./looking { color_at, develop, drag, is_enamel, is_steel, open_roaster }
+import ./roaster { Setup }
 
 with test_tabs
 
@@ -16,4 +20,37 @@ test "a wall can be drawn with the keyboard alone" {
   press_keys(tab, "shift+up shift+up space shift+right right space shift+right")
   develop(tab)
   expect is_steel(color_at(tab, 34.0, 17.0)) and is_enamel(color_at(tab, 39.2, 17.0))
+}
+
+// The chamber's solid cells and its jets, if they've been changed, and the bean that's followed.
+fn outcome(tab: BrowserTab) -> (List<Bool>?, chamber.Jets?, List<Text>) {
+  setup = json.try_decode<Setup>(tab.stored(:local, "setup") else "")
+  (setup?.chamber.solids(), setup?.chamber.jets, tab.texts(css("p.followed")))
+}
+
+// A page of its own, paused with beans in the chamber, and with this tool in hand.
+fn open_with(tool: Tool, browser: Str) -> BrowserTab {
+  tab = open_roaster(browser: browser)
+  wait(2500ms)
+  tab.click("Pause")
+  tab.click(tool.title)
+  tab
+}
+
+test "each tool does the same from the keyboard as under the pointer" {
+  set_time_limit(8m)
+  tool = each(Tool.all)
+  pointed = open_with(tool, "pointer")
+  untouched = outcome(pointed)
+  drag(pointed, [(25.5, 43.0), (20.5, 43.0), (20.5, 38.0)])
+  expect outcome(pointed) != untouched
+
+  typed = open_with(tool, "keyboard")
+  typed.focus(css("canvas"))
+  press_keys(typed, "shift+left shift+down shift+down shift+down down")
+  press_keys(typed, "enter shift+left shift+up")
+
+  // Following a bean takes one press, and has nothing to let go of.
+  if tool != :lens { press_keys(typed, "enter shift+up") }
+  expect outcome(typed) == outcome(pointed)
 }
