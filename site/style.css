@@ -26,9 +26,11 @@ header p { margin: 4px 0 0; color: var(--muted-foreground); }
 
 .stage { grid-area: stage; position: relative; }
 .stage canvas, .stage svg { position: absolute; inset: 0; width: 100%; height: 100%; }
-.stage canvas { touch-action: none; cursor: crosshair; }
+.stage canvas { touch-action: none; cursor: crosshair; outline: none; }
 .stage svg { pointer-events: none; fill: #f6e3c8; font-size: 1.35px; }
 .brush { fill: #fff2; stroke: #fffc; stroke-width: 0.12; }
+.cross { stroke: white; stroke-width: 0.2; filter: drop-shadow(0 0 0.25px black); }
+.cross.down { stroke: #46c6e6; stroke-width: 0.4; }
 .limit { stroke: #fff4; stroke-width: 0.1; stroke-dasharray: 0.5 0.7; }
 .handle { fill: none; stroke: #fff9; stroke-width: 0.22; filter: drop-shadow(0 0 0.2px black); }
 .handle circle { fill: #12333d; }

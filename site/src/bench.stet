@@ -14,8 +14,10 @@ pub live chosen_jet = @last_chosen_jet.clamp(0, max(session.setup.chamber.jets.s
 // If there are any jets, one of them is chosen, whatever has changed the chamber.
 tested claim 0 <= @chosen_jet < max(session.setup.chamber.jets.size, 1)
 
-// Only the pointer that began a gesture can go on with it.
-data Held { pointer_id: Int, gesture: Gesture, before: Chamber }
+pub type Hand = pointer(id: Int) | keyboard
+
+// Only the hand that began a gesture can go on with it.
+data Held { hand: Hand, gesture: Gesture, before: Chamber }
 
 // The slider that made the last change, if one did.
 type Slider = valve(jet: Int) | aim(jet: Int)
@@ -24,6 +26,7 @@ var held: Held? = none
 var sliding: Slider? = none
 var history = undo.History<Chamber>.new(max_steps: 50)
 
+pub live holder = @held?.hand
 pub live can_undo = @history.can_undo()
 pub live can_redo = @history.can_redo()
 
@@ -31,29 +34,29 @@ pub fn pick(next: Tool) { @tool = next }
 pub fn toggle_mirror() { @is_mirrored = not @is_mirrored }
 pub fn choose_jet(k: Int) { @last_chosen_jet = k }
 
-pub fn press(pointer_id: Int, at: Point) {
+pub fn press(hand: Hand, at: Point) {
   if @tool == :lens { session.follow_bean_at(at) }
   if @held is not none { return }
   before = session.setup.chamber
   var built = before
   gesture = Gesture.begin(@tool, at, edit built) else return
   @last_chosen_jet = gesture.jet() else @chosen_jet
-  @held = Held { pointer_id, gesture, before }
+  @held = Held { hand, gesture, before }
   session.set_chamber(built)
-  move(pointer_id, at)
+  move(hand, at)
 }
 
-pub fn move(pointer_id: Int, to: Point) {
+pub fn move(hand: Hand, to: Point) {
   @pointer = to
-  if edit @held is some(hand) and hand.pointer_id == pointer_id {
+  if edit @held is some(held) and held.hand == hand {
     var built = session.setup.chamber
-    hand.gesture.drag(to, @is_mirrored, edit built)
+    held.gesture.drag(to, @is_mirrored, edit built)
     session.set_chamber(built)
   }
 }
 
-pub fn release(pointer_id: Int) {
-  if @held?.pointer_id == pointer_id { let_go() }
+pub fn release(hand: Hand) {
+  if @held?.hand == hand { let_go() }
 }
 
 pub fn leave() { @pointer = none }
@@ -61,8 +64,8 @@ pub fn leave() { @pointer = none }
 // Every other change to the chamber does this first, since it could remove the jet that's held.
 fn let_go() {
   @sliding = none
-  hand = @held.take() else return
-  if hand.before != session.setup.chamber { @history.record(hand.before) }
+  ended = @held.take() else return
+  if ended.before != session.setup.chamber { @history.record(ended.before) }
 }
 
 fn change(make_change: fn(edit Chamber)) {

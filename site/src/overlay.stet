@@ -2,6 +2,7 @@
 import ./bench
 import ./board
 import ./chamber { Jet, Point }
+import ./cursor
 import ./gesture
 import ./layout
 import ./session
@@ -21,7 +22,15 @@ pub view Overlay() {
       <Brush at={at}/>
       if bench.is_mirrored { <Brush at={chamber.reflection(at)}/> }
     }
+    if cursor.is_shown { <Cross at={cursor.at} is_down={bench.holder == :keyboard}/> }
   </svg>
+}
+
+view Cross(at: Point, is_down: Bool) {
+  <g class="cross" class.down={is_down}>
+    <line x1={at.x - 2.0} x2={at.x + 2.0} y1={at.y} y2={at.y}/>
+    <line x1={at.x} x2={at.x} y1={at.y - 2.0} y2={at.y + 2.0}/>
+  </g>
 }
 
 view TrayLabels() {

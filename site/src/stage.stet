@@ -5,6 +5,7 @@ import graphics
 import shading { vec2 }
 import ./bench
 import ./chamber { Point }
+import ./cursor
 import ./draw/picture { Picture }
 import ./layout
 import ./overlay { Overlay }
@@ -66,14 +67,21 @@ fn place_of(event: PointerEvent) -> Point {
 pub view Stage() {
   <div class="stage">
     <canvas
-      role="img"
+      role="application"
+      tabindex="0"
       aria-label="Coffee beans roasting on jets of hot air, above a tray."
       on.mount={@screen = element}
-      on.pointerdown={if event.button == 0 { bench.press(event.id, place_of(event)) }}
-      on.pointermove={bench.move(event.id, place_of(event))}
-      on.pointerup={bench.release(event.id)}
-      on.pointercancel={bench.release(event.id)}
+      on.pointerdown={
+        cursor.hide()
+        if event.button == 0 { bench.press(:pointer(event.id), place_of(event)) }
+      }
+      on.pointermove={bench.move(:pointer(event.id), place_of(event))}
+      on.pointerup={bench.release(:pointer(event.id))}
+      on.pointercancel={bench.release(:pointer(event.id))}
       on.pointerleave={bench.leave()}
+      on.keydown={cursor.press_key(event)}
+      on.keyup={if event.key == "Tab" { cursor.show() }}
+      on.blur={cursor.hide()}
     ></canvas>
     <Overlay/>
     if @has_gpu == false { <p class="alert">"This page needs WebGPU."</p> }

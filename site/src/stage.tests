@@ -28,10 +28,10 @@ fn outcome(tab: BrowserTab) -> (List<Bool>?, chamber.Jets?, List<Text>) {
   (setup?.chamber.solids(), setup?.chamber.jets, tab.texts(css("p.followed")))
 }
 
-// A page of its own, paused with beans in the chamber, and with this tool in hand.
+// A page of its own, paused, with this tool in hand and something to use it on.
 fn open_with(tool: Tool, browser: Str) -> BrowserTab {
   tab = open_roaster(browser: browser)
-  wait(2500ms)
+  if tool == :lens { wait(2500ms) }
   tab.click("Pause")
   tab.click(tool.title)
   tab
@@ -43,7 +43,9 @@ test "each tool does the same from the keyboard as under the pointer" {
   pointed = open_with(tool, "pointer")
   untouched = outcome(pointed)
   drag(pointed, [(25.5, 43.0), (20.5, 43.0), (20.5, 38.0)])
-  expect outcome(pointed) != untouched
+  expected = outcome(pointed)
+  expect expected != untouched
+  pointed.close()
 
   typed = open_with(tool, "keyboard")
   typed.focus(css("canvas"))
@@ -52,5 +54,19 @@ test "each tool does the same from the keyboard as under the pointer" {
 
   // Following a bean takes one press, and has nothing to let go of.
   if tool != :lens { press_keys(typed, "enter shift+up") }
-  expect outcome(typed) == outcome(pointed)
+  expect outcome(typed) == expected
+}
+
+test "a stroke ends when the focus leaves, and a Space after a click draws nothing" {
+  set_time_limit(4m)
+  tab = open_roaster()
+  press_keys(tab, "tab space right")
+  expect tab.count(css(".cross.down")) == 1
+  press_keys(tab, "tab")
+  expect tab.count(css(".cross")) == 0
+  tab.click("Undo")
+
+  drag(tab, [(30.0, 66.0)])
+  press_keys(tab, "space space")
+  expect tab.is_focused(css("canvas")) and tab.is_disabled("Undo")
 }

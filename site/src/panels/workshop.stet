@@ -2,6 +2,7 @@
 import icons { Icon }
 import ../bench
 import ../chamber { Jet }
+import ../cursor
 import ../designs { Design }
 import ../gesture { Tool }
 import ../session
@@ -19,7 +20,13 @@ pub view Workshop() {
         </button>
       }
     </div>
-    <p class="hint">{bench.tool.hint}</p>
+    <p class="hint" aria-live="polite">
+      if cursor.is_shown {
+        "Arrows move the cross, further with Shift. Space presses, and then lets go."
+      } else {
+        {bench.tool.hint}
+      }
+    </p>
     if bench.tool == :jets and session.setup.chamber.jets.get(bench.chosen_jet) is some(jet) {
       <JetSettings k={bench.chosen_jet} jet={jet}/>
     }
