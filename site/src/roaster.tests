@@ -25,6 +25,13 @@ test "the well-made chambers circulate a batch, and drop it at a medium roast" {
   expect count(roaster, :burnt) < batch.size / 50
 }
 
+test "a batch that's to be light or dark is dropped when most of it is" {
+  set_time_limit(4m)
+  goal = each(Grade.light, Grade.dark)
+  roaster = roast(Setup { ..Setup.of(:twins), goal }, 90)
+  expect roaster.phase == :done and count(roaster, goal) > batch.size / 2
+}
+
 test "every ready-made chamber catches a whole batch, and holds it at first" {
   set_time_limit(2m)
   for design in Design.all {

@@ -32,6 +32,7 @@ pub fn World.step(edit self, setup: Setup) {
   // What's kept for show has no say in the roast.
   claim (old @roaster).steps_fairly_to(@roaster, setup)
   claim Int(@roaster.phase) >= Int(old @roaster.phase)
+  claim if setup.goal is none and @roaster.phase == :dropping { old @roaster.phase == :dropping }
 
   @journal.record(@roaster)
   @roaster.step(setup)
