@@ -93,7 +93,7 @@ pub fn drop_batch() {
 
 pub fn new_batch() {
   // A roast isn't thrown away before it has a score.
-  claim if old @judged is none { @batch_number == old @batch_number }
+  claim if old @judged is none { identical(@world, old @world) }
 
   if @judged is not none { load_batch() }
 }
