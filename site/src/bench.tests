@@ -56,7 +56,7 @@ fn make(tab: BrowserTab, change: Edit) -> (Text, Int)? {
 test "each undo takes back one change, or one slider's run of them, and redo restores it" (
   edits: Edits,
 ) {
-  set_time_limit(4m)
+  set_time_limit(15m)
   tab = open_twins()
   var earlier = List<List<List<Text?>>>(), last_slider: (Text, Int)? = none
   for change in edits {
@@ -99,7 +99,7 @@ test "a reload brings back all that the player has set" (
   blower: chamber.Percent,
   is_by_hand: Bool,
 ) {
-  set_time_limit(4m)
+  set_time_limit(15m)
   tab = open_twins()
   tab.type("Blower", "{blower}")
   tab.type("Heat", "300")

@@ -22,7 +22,9 @@ pub view Overlay() {
       <Brush at={at}/>
       if bench.is_mirrored { <Brush at={chamber.reflection(at)}/> }
     }
-    if cursor.is_shown { <Cross at={cursor.at} is_down={bench.holder == :keyboard}/> }
+    if cursor.is_shown {
+      <Cross at={cursor.at} is_down={bench.holder == :keyboard}/>
+    }
   </svg>
 }
 
