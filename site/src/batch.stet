@@ -47,6 +47,7 @@ const beans_fed_each_step = 3
 pub fn Batch.new(seed: u32) -> Batch {
   claim every place in result.places { place is :chute(ride) and ride.leg == :feed }
   claim every one in result.beans { one.color == 0 and one.temperature == bean.room_temperature }
+  claim result.count_scorched() == 0
 
   var dice = Dice.new(seed), beans = List<Bean>(), places = List<Place>()
   for id in 0..size {
@@ -159,6 +160,14 @@ pub spec fn roasts_fairly(before: Bean, after: Bean, place: Place, gusts: [Gust]
   }
 }
 
+// Wherever a bean is, it's scorched just when it already was or is now above the line.
+pub spec fn Batch.scorches_fairly_to(self, after: Batch) -> Bool {
+  every id in 0..size {
+    after.beans[id].is_scorched
+      == (@beans[id].is_scorched or after.beans[id].temperature > 235 * bean.degree)
+  }
+}
+
 // Moves and warms every bean once.
 pub fn Batch.step(edit self, walls: Field<Bool>, gusts: Field<Gust>) {
   claim every id in 0..size {
@@ -170,6 +179,8 @@ pub fn Batch.step(edit self, walls: Field<Bool>, gusts: Field<Gust>) {
   }
 
   claim every id in 0..size { @beans[id].color >= (old @beans)[id].color }
+  claim (old self).scorches_fairly_to(self)
+  claim @count_scorched() >= old @count_scorched()
 
   // No bean skips a stage or goes back, so none that has left the chamber comes in again.
   claim every id in 0..size { 0 <= @places[id].stage() - (old @places)[id].stage() <= 1 }
@@ -280,6 +291,8 @@ pub fn Batch.census(self) -> Census {
 
   Census { chamber, chute, tray }
 }
+
+pub fn Batch.count_scorched(self) -> Int { @beans.count(one => one.is_scorched) }
 
 // The last beans are given a moment to land. One that's stuck behind a blockage isn't waited for.
 pub fn Batch.is_pouring(self) -> Bool {

@@ -36,7 +36,9 @@ pub type Bean {
   pub readonly temperature: Temperature = room_temperature,
   pub readonly color: Color = 0,
   pub readonly has_cracked: Bool = false,
+  pub readonly is_scorched: Bool = false,
 }
+  claim if @temperature > 235 * degree { @is_scorched }
 
 pub fn Bean.new(dry_mass: DryMass) -> Bean { Bean { dry_mass } }
 
@@ -96,6 +98,9 @@ pub fn Bean.warm(edit self, gust: Gust) {
   claim @color == min(old @color + browning(old @temperature), charcoal)
   claim @color >= old @color
 
+  // Going above the line scorches a bean for good, and nothing else does.
+  claim @is_scorched == (old @is_scorched or @temperature > 235 * degree)
+
   // Heat only flows from the hotter to the colder.
   claim min(old @temperature, gust.temperature) <= @temperature
   claim @temperature <= max(old @temperature, gust.temperature)
@@ -117,6 +122,7 @@ pub fn Bean.warm(edit self, gust: Gust) {
   @water -= @evaporation()
   @has_cracked = @has_cracked or @temperature >= crack_temperature
   @temperature += warming
+  @is_scorched = @is_scorched or @temperature > scorch_temperature
 }
 
 // The bean as `warm` would leave it, for claims to compare with.

@@ -37,3 +37,16 @@ test "a faster gust gives more heat" {
   expect bean.heat_from(Gust { up: 900, temperature: hot })
     > 2 * bean.heat_from(Gust { up: 50, temperature: hot })
 }
+
+test "a bean that peaks at the scorching line isn't scorched, and one that passes it stays so" {
+  var bean = Bean { ..Bean.new(130_000), temperature: 235_000 }
+  bean.warm(Gust { temperature: 235_000 })
+  expect bean.temperature == 235_000 and not bean.is_scorched
+
+  bean.warm(Gust { temperature: 239_000 })
+  expect bean.temperature == 235_001 and bean.is_scorched
+
+  bean.quench()
+  bean.warm(Gust {})
+  expect bean.temperature == 20_000 and bean.is_scorched
+}

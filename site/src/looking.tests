@@ -1,4 +1,5 @@
 // Helpers for the tests that look at the picture. Places are in the board's cells.
+import json
 import shading { Vec2 }
 import test_tabs { BrowserTab, TestColor, css, open_blank_tab, wait }
 import ./roaster { Setup }
@@ -13,6 +14,15 @@ pub fn open_roaster(has_touch_screen: Bool = false, browser: Str = "tab") -> Bro
   tab.visit("/")
   tab.set_gpu_drawing(false)
   tab.set_frame_rate(15)
+  tab
+}
+
+// A browser that has kept this setup, so that it's the first batch that roasts in it.
+pub fn open_with_setup(setup: Setup) -> BrowserTab {
+  tab = open_roaster()
+  tab.store(:local, "setup", json.encode(setup))
+  tab.reload()
+  tab.set_gpu_drawing(false)
   tab
 }
 

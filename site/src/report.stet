@@ -8,6 +8,7 @@ import ./roaster { Phase, Roaster }
 const color_bins = 32
 
 // `celsius` is the temperature of the chamber's middle bean. Those outside it are all cold.
+// `scorching` counts the beans that are above the line now, and `scorched` all that ever have been.
 // `colors` is a histogram of the whole batch.
 pub data Report {
   phase: Phase,
@@ -17,6 +18,7 @@ pub data Report {
   percent_lighter: Int,
   circulating: Int,
   scorching: Int,
+  scorched: Int,
   cracked: Int,
   in_flue: Int,
   in_funnel: Int,
@@ -24,6 +26,8 @@ pub data Report {
 }
 
 pub fn Report.of(machine: Roaster, journal: Journal) -> Report {
+  claim result.scorched == machine.batch.beans.count(one => one.is_scorched)
+
   (beans, places) = (machine.batch.beans, machine.batch.places)
   raw_weight = beans.sum(one => one.dry_mass + bean.raw_water)
   temperatures = machine.batch.in_chamber().map(one => one.temperature).sorted()
@@ -42,6 +46,7 @@ pub fn Report.of(machine: Roaster, journal: Journal) -> Report {
     percent_lighter: (raw_weight - beans.sum(one => one.weight())) * 100 / raw_weight,
     circulating,
     scorching: beans.count(one => one.temperature > bean.scorch_temperature),
+    scorched: machine.batch.count_scorched(),
     cracked: beans.count(one => one.has_cracked),
     in_flue: places.count(place => place is :chute(ride) and ride.leg == :flue),
     in_funnel: places.count(place => place is :chute(ride) and ride.leg == :funnel),

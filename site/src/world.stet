@@ -31,6 +31,8 @@ pub fn World.new(seed: u32) -> World {
 pub fn World.step(edit self, setup: Setup) {
   // What's kept for show has no say in the roast.
   claim (old @roaster).steps_fairly_to(@roaster, setup)
+  claim (old @roaster).batch.scorches_fairly_to(@roaster.batch)
+  claim @roaster.batch.count_scorched() >= old @roaster.batch.count_scorched()
   claim Int(@roaster.phase) >= Int(old @roaster.phase)
   claim if setup.goal is none and @roaster.phase == :dropping { old @roaster.phase == :dropping }
 

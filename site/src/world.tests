@@ -156,3 +156,19 @@ test "the temperature that's reported is always that of the chamber's middle bea
     expect if degrees.is_empty() { celsius == 20 } else { degrees.has(celsius) }
   }
 }
+
+test "the scorched beans that are reported are those that have been above 235 °C at any step" {
+  set_time_limit(2m)
+  setup = Setup { ..Setup.of(:twins), blower: 54, celsius: 300 }
+  var world = World.new(1), overheated = Set<Int>()
+  while world.roaster.phase != :done {
+    world.step(setup)
+    for id, one in world.roaster.batch.beans {
+      if one.temperature > 235_000 { overheated.add(id) }
+    }
+
+    expect world.report().scorched == overheated.size
+  }
+
+  expect overheated.size == 291
+}

@@ -25,6 +25,7 @@ pub view Readout() {
       <Figure label="In chamber" value="{@report.census.chamber}"/>
       <Figure label="In chute" value="{@report.census.chute}"/>
       <Figure label="On tray" value="{@report.census.tray}"/>
+      <Figure label="Scorched" value="{@report.scorched}"/>
     </dl>
   </section>
   <section aria-label="Charts">
