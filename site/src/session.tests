@@ -1,11 +1,11 @@
 import test_tabs { BrowserTab, becomes_true, css }
-import ./looking { open_with_setup }
+import ./looking { open_roaster, open_with_setup }
 
 with test_tabs
 
 fn scorched_figure(tab: BrowserTab) -> List<Text> { tab.texts(css(".figures > :last-child > *")) }
 
-test "the readout counts the scorched beans until there's a new batch" {
+test "a scorched batch is called so, and its scorched beans are counted until there's a new one" {
   set_time_limit(8m)
   tab = open_with_setup(Setup { ..Setup.of(:twins), blower: 54, celsius: 300 })
   expect scorched_figure(tab) == ["Scorched", "0"]
@@ -14,7 +14,16 @@ test "the readout counts the scorched beans until there's a new batch" {
 
   expect becomes_true(30s, () => tab.is_visible("New batch"))
   expect scorched_figure(tab) == ["Scorched", "291"]
+  expect tab.texts(css(".advice > *"))[..2] == ["74", "Scorched. Too many beans got too hot."]
 
   tab.click("New batch")
+  expect scorched_figure(tab) == ["Scorched", "0"]
+}
+
+test "the opening roast is a good cup, with no bean scorched" {
+  set_time_limit(8m)
+  tab = open_roaster()
+  expect becomes_true(80s, () => tab.is_visible("New batch"))
+  expect tab.texts(css(".advice > *"))[..2] == ["75", "A good cup, with a few stragglers."]
   expect scorched_figure(tab) == ["Scorched", "0"]
 }
