@@ -1,4 +1,5 @@
-// Judging a batch by the colors of its beans.
+// Judging a batch by the colors of its beans, and by how many were scorched.
+import ./batch { Batch }
 import ./bean { Color }
 import ./grade { Grade }
 
@@ -13,12 +14,29 @@ pub table Verdict | words: Str {
   uneven          | "Muddled. Some beans had far more heat than others."
   grassy          | "Grassy and sour. Too many beans stayed pale."
   ashy            | "Ashy. Too many beans burnt."
+  scorched        | "Scorched. Too many beans got too hot."
   too_light       | "Lighter than you were aiming for."
   too_dark        | "Darker than you were aiming for."
 }
 
+pub fn Cupping.of_batch(beans: Batch, goal: Grade?) -> Cupping {
+  claim overlooks_no_harm(result.verdict, beans)
+
+  Cupping.of(beans.beans.map(one => one.color), beans.count_scorched(), goal)
+}
+
+// For claims: praise allows only a few harmed beans, and the highest praise allows none.
+pub fn overlooks_no_harm(verdict: Verdict, judged: Batch) -> Bool {
+  scorched = judged.beans.count(one => one.is_scorched)
+  match verdict {
+    :superb => scorched == 0
+    :good => scorched <= 24
+    else => true
+  }
+}
+
 // With no goal, the batch is judged against the drinkable grade that's nearest its middle bean.
-pub fn Cupping.of(colors: [Color], goal: Grade?) -> Cupping {
+pub fn Cupping.of(colors: [Color], scorched: Size, goal: Grade?) -> Cupping {
   require colors.size > 0
   claim if goal is some(aim) {
     result.grade == aim
@@ -32,15 +50,17 @@ pub fn Cupping.of(colors: [Color], goal: Grade?) -> Cupping {
   claim 0 <= result.score <= 100
   claim (result.score == 100) == colors.all(color => color == result.grade.middle())
 
-  claim is_deserved(result.verdict, result.score, colors, result.grade)
+  claim is_deserved(result.verdict, result.score, colors, scorched, result.grade)
 
   // The highest praise is only for a batch that left no bean pale, and burnt none.
   claim if result.verdict == :superb {
     colors.all(color => Grade.of(color) is :light | :medium | :dark)
   }
 
-  // A player who lands every bean in the grade is praised, and is never told that it's muddled.
+  // A player who lands every bean in the grade is praised, unless too many were scorched, and is
+  // never told that it's muddled.
   claim if result.grade is :light | :medium | :dark
+      and scorched <= 24
       and colors.all(color => Grade.of(color) == result.grade) {
     result.verdict is :superb | :good
   }
@@ -64,16 +84,23 @@ pub spec fn credit(color: Int, grade: Grade) -> Int {
 }
 
 // What has to be true of a batch for each verdict to be said of it.
-pub spec fn is_deserved(verdict: Verdict, score: Int, colors: [Color], goal: Grade) -> Bool {
+pub spec fn is_deserved(
+  verdict: Verdict,
+  score: Int,
+  colors: [Color],
+  scorched: Int,
+  goal: Grade,
+) -> Bool {
   many_pale = 4 * colors.count(color => color < 300_000) > colors.size
   many_burnt = 8 * colors.count(color => color >= 880_000) > colors.size
-  is_sound = not many_pale and not many_burnt
-  is_flawless = score >= 85 and colors.all(color => 300_000 <= color < 880_000)
+  is_sound = not many_pale and not many_burnt and scorched <= 24
+  is_flawless = score >= 85 and scorched == 0 and colors.all(color => 300_000 <= color < 880_000)
   match verdict {
     :superb => is_flawless
     :good => is_sound and score >= 70 and not is_flawless
     :grassy => many_pale and not many_burnt
     :ashy => many_burnt and not many_pale
+    :scorched => scorched > 24 and not many_pale and not many_burnt
     :uneven => (many_pale and many_burnt) or (is_sound and score < 70)
     :too_light => is_sound and score < 70 and half_are_lighter(colors, goal)
     :too_dark => is_sound and score < 70 and half_are_darker(colors, goal)

@@ -1,30 +1,30 @@
 test Cupping.of {
-  [550_000, 550_000], :medium => Cupping { score: 100, grade: :medium, verdict: :superb }
-  [460_000, 640_000], :medium => Cupping { score: 80, grade: :medium, verdict: :good }
-  [0, 1_000_000], :medium     => Cupping { score: 0, grade: :medium, verdict: :uneven }
-  [375_000], :dark            => Cupping { score: 13, grade: :dark, verdict: :too_light }
-  [765_000], :medium          => Cupping { score: 52, grade: :medium, verdict: :too_dark }
-  [765_000], none             => Cupping { score: 100, grade: :dark, verdict: :superb }
-  [0], none                   => Cupping { score: 16, grade: :light, verdict: :grassy }
-  [1_000_000], none           => Cupping { score: 47, grade: :dark, verdict: :ashy }
+  [550_000, 550_000], 0, :medium => Cupping { score: 100, grade: :medium, verdict: :superb }
+  [460_000, 640_000], 0, :medium => Cupping { score: 80, grade: :medium, verdict: :good }
+  [0, 1_000_000], 0, :medium     => Cupping { score: 0, grade: :medium, verdict: :uneven }
+  [375_000], 0, :dark            => Cupping { score: 13, grade: :dark, verdict: :too_light }
+  [765_000], 0, :medium          => Cupping { score: 52, grade: :medium, verdict: :too_dark }
+  [765_000], 0, none             => Cupping { score: 100, grade: :dark, verdict: :superb }
+  [0], 0, none                   => Cupping { score: 16, grade: :light, verdict: :grassy }
+  [1_000_000], 0, none           => Cupping { score: 47, grade: :dark, verdict: :ashy }
 }
 
 expect histogram([0, 249_999, 250_000, 1_000_000], 4) == [2, 1, 0, 1]
 
 test "a batch that misses its goal is called muddled unless it's even" {
-  expect Cupping.of([300_000, 300_000, 300_000, 870_000, 870_000], :dark).verdict == :uneven
-  expect Cupping.of([300_000, 300_000, 300_000, 440_000, 440_000], :dark).verdict == :too_light
+  expect Cupping.of([300_000, 300_000, 300_000, 870_000, 870_000], 0, :dark).verdict == :uneven
+  expect Cupping.of([300_000, 300_000, 300_000, 440_000, 440_000], 0, :dark).verdict == :too_light
 }
 
 test "with no goal, a batch is judged by its middle bean, in whatever order they come" {
-  expect Cupping.of([700_000, 0, 500_000, 310_000, 1_000_000], none).grade == :medium
-  expect Cupping.of([700_000, 320_000, 500_000, 310_000, 0], none).grade == :light
+  expect Cupping.of([700_000, 0, 500_000, 310_000, 1_000_000], 0, none).grade == :medium
+  expect Cupping.of([700_000, 320_000, 500_000, 310_000, 0], 0, none).grade == :light
 }
 
 // The words that are said of perfect beans, with some of another color among them.
 fn words_for(perfect: Color, others: Int, other: Color, goal: Grade) -> Str {
   colors: List<Color> = List.filled(480 - others, perfect) + List.filled(others, other)
-  Cupping.of(colors, goal).verdict.words
+  Cupping.of(colors, 0, goal).verdict.words
 }
 
 test words_for {

@@ -38,6 +38,11 @@ const steps_between_reports = 15
 
 // There's a score just when the page says that the batch is on the tray.
 tested claim (@judged is not none) == (@report.phase == :done)
+
+tested claim if @judged is some(cup) {
+  cupping.overlooks_no_harm(cup.verdict, @world.roaster.batch)
+}
+
 tested claim @sections.sum(section => section.beans.size) == @report.census.tray
 
 pub live is_roasting = @report.phase is :loading | :roasting
@@ -59,7 +64,7 @@ fn publish() {
 }
 
 fn judge() {
-  result = Cupping.of(@world.roaster.batch.beans.map(bean => bean.color), @setup.goal)
+  result = Cupping.of_batch(@world.roaster.batch, @setup.goal)
   @judged = result
   @best_score = max(@best_score, result.score)
 }
