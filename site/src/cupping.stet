@@ -6,6 +6,9 @@ import ./grade { Grade }
 // A bean this far from the right color earns nothing.
 const tolerance = 450_000
 
+// A batch can be praised with this many beans scorched.
+const most_stragglers = 24
+
 pub data Cupping { score: Int, grade: Grade, verdict: Verdict }
 
 pub table Verdict | words: Str {
@@ -75,7 +78,7 @@ pub fn Cupping.of(colors: [Color], scorched: Size, goal: Grade?) -> Cupping {
   }
 
   score = score_for(colors, grade)
-  Cupping { score, grade, verdict: verdict_for(colors, score, reached, grade) }
+  Cupping { score, grade, verdict: verdict_for(colors, scorched, score, reached, grade) }
 }
 
 pub spec fn credit(color: Int, grade: Grade) -> Int {
@@ -177,14 +180,15 @@ fn score_for(colors: [Color], grade: Grade) -> Int {
   earned * 100 / tolerance / colors.size
 }
 
-fn verdict_for(colors: [Color], score: Int, reached: Grade, goal: Grade) -> Verdict {
+fn verdict_for(colors: [Color], scorched: Int, score: Int, reached: Grade, goal: Grade) -> Verdict {
   pale = colors.count(color => Grade.of(color) == :pale)
   burnt = colors.count(color => Grade.of(color) == :burnt)
   (is_pale, is_burnt) = (pale * 4 > colors.size, burnt * 8 > colors.size)
   if is_pale and is_burnt { return :uneven }
   if is_pale { return :grassy }
   if is_burnt { return :ashy }
-  if score >= 85 and pale == 0 and burnt == 0 { return :superb }
+  if scorched > most_stragglers { return :scorched }
+  if score >= 85 and pale == 0 and burnt == 0 and scorched == 0 { return :superb }
   if score >= 70 { return :good }
   if reached == goal or score_for(colors, reached) < 70 { return :uneven }
   if reached.palest < goal.palest { :too_light } else { :too_dark }

@@ -35,3 +35,27 @@ test words_for {
   375_000, 60, 1_000_000, :dark   => "Lighter than you were aiming for."
   765_000, 72, 0, :light          => "Darker than you were aiming for."
 }
+
+// The score and the verdict of perfect medium beans, with some of charcoal among them.
+fn cup(charred: Int, scorched: Size) -> (Int, Verdict) {
+  colors: List<Color> = List.filled(480 - charred, 550_000) + List.filled(charred, 1_000_000)
+  judged = Cupping.of(colors, scorched, :medium)
+  (judged.score, judged.verdict)
+}
+
+test cup {
+  0, 0  => (100, :superb)
+  0, 1  => (100, :good)
+  0, 24 => (100, :good)
+  0, 25 => (100, :scorched)
+}
+
+fn half_batch(color: Color) -> List<Color> { List.filled(240, color) }
+
+test "only too many pale or burnt beans are mentioned before too many scorched ones" {
+  (pale, light, burnt) = (half_batch(0), half_batch(375_000), half_batch(900_000))
+  expect Cupping.of(pale + light, 25, :dark).verdict == :grassy
+  expect Cupping.of(light + burnt, 25, :dark).verdict == :ashy
+  expect Cupping.of(pale + burnt, 25, :dark).verdict == :uneven
+  expect Cupping.of(light + light, 25, :dark).verdict == :scorched
+}
