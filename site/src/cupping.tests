@@ -44,10 +44,13 @@ fn cup(charred: Int, scorched: Size) -> (Int, Verdict) {
 }
 
 test cup {
-  0, 0  => (100, :superb)
-  0, 1  => (100, :good)
-  0, 24 => (100, :good)
-  0, 25 => (100, :scorched)
+  0, 0    => (100, :superb)
+  0, 1    => (100, :good)
+  0, 24   => (100, :good)
+  0, 25   => (100, :scorched)
+  24, 0   => (95, :good)
+  25, 0   => (94, :ashy)
+  25, 480 => (94, :ashy)
 }
 
 fn half_batch(color: Color) -> List<Color> { List.filled(240, color) }

@@ -1,4 +1,5 @@
 import vectors { vec2 }
+import ./cupping { Cupping }
 
 fn run(edit roaster: Roaster, setup: Setup, seconds: Int) {
   for _ in 0..seconds * steps_a_second {
@@ -126,4 +127,12 @@ fn phases_of(setup: Setup, drop_at_step: Int? = none) -> List<Phase> {
   }
 
   phases
+}
+
+test "a dark roast that burns 54 beans is ashy" {
+  set_time_limit(4m)
+  roaster = roast(Setup { ..Setup.of(:twins), blower: 57, celsius: 220, goal: :dark }, 180)
+  expect roaster.phase == :done and count(roaster, :burnt) == 54
+  expect Cupping.of_batch(roaster.batch, :dark)
+    == Cupping { score: 85, grade: :dark, verdict: :ashy }
 }
