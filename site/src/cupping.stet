@@ -31,9 +31,10 @@ pub fn Cupping.of_batch(beans: Batch, goal: Grade?) -> Cupping {
 // For claims: praise allows only a few harmed beans, and the highest praise allows none.
 pub fn overlooks_no_harm(verdict: Verdict, judged: Batch) -> Bool {
   scorched = judged.beans.count(one => one.is_scorched)
+  burnt = judged.beans.count(one => one.color >= 880_000)
   match verdict {
-    :superb => scorched == 0
-    :good => scorched <= 24
+    :superb => scorched == 0 and burnt == 0
+    :good => scorched <= 24 and burnt <= 24
     else => true
   }
 }
@@ -95,7 +96,7 @@ pub spec fn is_deserved(
   goal: Grade,
 ) -> Bool {
   many_pale = 4 * colors.count(color => color < 300_000) > colors.size
-  many_burnt = 8 * colors.count(color => color >= 880_000) > colors.size
+  many_burnt = colors.count(color => color >= 880_000) > 24
   is_sound = not many_pale and not many_burnt and scorched <= 24
   is_flawless = score >= 85 and scorched == 0 and colors.all(color => 300_000 <= color < 880_000)
   match verdict {
