@@ -6,7 +6,7 @@ import ./grade { Grade }
 // A bean this far from the right color earns nothing.
 const tolerance = 450_000
 
-// A batch can be praised with this many beans scorched.
+// A batch can be praised with this many beans burnt, and this many scorched.
 const most_stragglers = 24
 
 pub data Cupping { score: Int, grade: Grade, verdict: Verdict }
@@ -173,9 +173,7 @@ proof fn splits_at_middle(sorted: [Color], other: Grade) {
 // From 0 to 100. Each bean earns more the nearer it is to the middle of the grade.
 fn score_for(colors: [Color], grade: Grade) -> Int {
   require colors.size > 0
-  claim if grade is :light | :medium | :dark and colors.all(color => Grade.of(color) == grade) {
-    result >= 70
-  }
+  claim if grade != :pale and colors.all(color => Grade.of(color) == grade) { result >= 70 }
 
   earned = colors.sum(color => max(tolerance - (color - grade.middle()).abs(), 0))
   earned * 100 / tolerance / colors.size
@@ -184,7 +182,7 @@ fn score_for(colors: [Color], grade: Grade) -> Int {
 fn verdict_for(colors: [Color], scorched: Int, score: Int, reached: Grade, goal: Grade) -> Verdict {
   pale = colors.count(color => Grade.of(color) == :pale)
   burnt = colors.count(color => Grade.of(color) == :burnt)
-  (is_pale, is_burnt) = (pale * 4 > colors.size, burnt * 8 > colors.size)
+  (is_pale, is_burnt) = (pale * 4 > colors.size, burnt > most_stragglers)
   if is_pale and is_burnt { return :uneven }
   if is_pale { return :grassy }
   if is_burnt { return :ashy }

@@ -1,12 +1,10 @@
 test Cupping.of {
   [550_000, 550_000], 0, :medium => Cupping { score: 100, grade: :medium, verdict: :superb }
   [460_000, 640_000], 0, :medium => Cupping { score: 80, grade: :medium, verdict: :good }
-  [0, 1_000_000], 0, :medium     => Cupping { score: 0, grade: :medium, verdict: :uneven }
   [375_000], 0, :dark            => Cupping { score: 13, grade: :dark, verdict: :too_light }
   [765_000], 0, :medium          => Cupping { score: 52, grade: :medium, verdict: :too_dark }
   [765_000], 0, none             => Cupping { score: 100, grade: :dark, verdict: :superb }
   [0], 0, none                   => Cupping { score: 16, grade: :light, verdict: :grassy }
-  [1_000_000], 0, none           => Cupping { score: 47, grade: :dark, verdict: :ashy }
 }
 
 expect histogram([0, 249_999, 250_000, 1_000_000], 4) == [2, 1, 0, 1]
@@ -30,9 +28,11 @@ fn words_for(perfect: Color, others: Int, other: Color, goal: Grade) -> Str {
 test words_for {
   550_000, 0, 0, :medium          => "Sweet and even. You could sell this."
   550_000, 1, 880_000, :medium    => "A good cup, with a few stragglers."
-  550_000, 60, 1_000_000, :medium => "A good cup, with a few stragglers."
+  550_000, 24, 1_000_000, :medium => "A good cup, with a few stragglers."
+  550_000, 60, 1_000_000, :medium => "Ashy. Too many beans burnt."
   550_000, 72, 0, :medium         => "A good cup, with a few stragglers."
-  375_000, 60, 1_000_000, :dark   => "Lighter than you were aiming for."
+  375_000, 24, 1_000_000, :dark   => "Lighter than you were aiming for."
+  375_000, 60, 1_000_000, :dark   => "Ashy. Too many beans burnt."
   765_000, 72, 0, :light          => "Darker than you were aiming for."
 }
 
@@ -61,4 +61,12 @@ test "only too many pale or burnt beans are mentioned before too many scorched o
   expect Cupping.of(light + burnt, 25, :dark).verdict == :ashy
   expect Cupping.of(pale + burnt, 25, :dark).verdict == :uneven
   expect Cupping.of(light + light, 25, :dark).verdict == :scorched
+}
+
+test "a batch of charcoal is ashy, or muddled if half of it is raw" {
+  (raw, charcoal) = (half_batch(0), half_batch(1_000_000))
+  expect Cupping.of(charcoal + charcoal, 0, none)
+    == Cupping { score: 47, grade: :dark, verdict: :ashy }
+  expect Cupping.of(raw + charcoal, 0, :medium)
+    == Cupping { score: 0, grade: :medium, verdict: :uneven }
 }
