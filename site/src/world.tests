@@ -172,3 +172,15 @@ test "the scorched beans that are reported are those that have been above 235 °
 
   expect overheated.size == 291
 }
+
+test "the first bean that goes above the scorching line brings the warning" {
+  set_time_limit(2m)
+  setup = Setup { ..Setup.of(:twins), blower: 54, celsius: 300 }
+  var world = World.new(1)
+  while world.roaster.batch.count_scorched() == 0 {
+    expect world.report().advice() != :scorching
+    world.step(setup)
+  }
+
+  expect world.report().scorching == 1 and world.report().advice() == :scorching
+}
