@@ -27,6 +27,7 @@ pub data Report {
 
 pub fn Report.of(machine: Roaster, journal: Journal) -> Report {
   claim result.scorched == machine.batch.beans.count(one => one.is_scorched)
+  claim result.scorching == machine.batch.beans.count(one => one.temperature > 235 * bean.degree)
 
   (beans, places) = (machine.batch.beans, machine.batch.places)
   raw_weight = beans.sum(one => one.dry_mass + bean.raw_water)
@@ -73,6 +74,10 @@ pub table Advice | is_warning: Bool | words: Str {
 
 // The most urgent thing to say.
 pub fn Report.advice(self) -> Advice {
+  // No bean scorches without a warning, and only the loss of beans is more urgent.
+  claim if @phase == :roasting and @scorching > 0 { result is :scorching | :blowing_out | :leaking }
+  claim if result == :scorching { @scorching > 0 }
+
   match @phase {
     :loading => :loading
     :dropping => :dropping
