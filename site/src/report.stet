@@ -84,7 +84,7 @@ pub fn Report.advice(self) -> Advice {
     :done => :done
     :roasting if @in_flue > 2 => :blowing_out
     :roasting if @in_funnel > 1 => :leaking
-    :roasting if @scorching > 12 => :scorching
+    :roasting if @scorching > 0 => :scorching
     :roasting if @seconds >= 12 and @percent_circulating() < 60 => :stalled
     :roasting if @cracked > batch.size / 4 => :cracking
     :roasting => if @celsius >= 150 { :browning } else { :drying }
