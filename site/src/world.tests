@@ -184,3 +184,20 @@ test "the first bean that goes above the scorching line brings the warning" {
 
   expect world.report().scorching == 1 and world.report().advice() == :scorching
 }
+
+test "Bucket is told to reshape its walls whenever some beans blow out and most lie still" {
+  set_time_limit(2m)
+  setup = Setup.of(:bucket)
+  var world = World.new(1), seconds = Set<Int>()
+  for _ in 0..80 * 60 {
+    world.step(setup)
+    report = world.report()
+    if report.in_flue > 2 and report.percent_circulating() < 60 and report.seconds >= 12 {
+      expect report.advice().words
+        == "Some beans blow out while the rest lie still. Reshape the walls."
+      seconds.add(report.seconds)
+    }
+  }
+
+  expect seconds.has(57)
+}
