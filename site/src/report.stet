@@ -78,6 +78,9 @@ pub fn Report.advice(self) -> Advice {
   claim if @phase == :roasting and @scorching > 0 { result is :scorching | :blowing_out | :leaking }
   claim if result == :scorching { @scorching > 0 }
 
+  // The player is never told to ease the blower while too few beans are circulating.
+  claim if result == :blowing_out { @seconds < 12 or @percent_circulating() >= 60 }
+
   match @phase {
     :loading => :loading
     :dropping => :dropping
