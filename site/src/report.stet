@@ -65,6 +65,7 @@ pub table Advice | is_warning: Bool | words: Str {
   browning       | false            | "They're browning and swelling, and the air lifts them higher."
   cracking       | false            | "First crack! They puff up as they pop, so watch the top."
   blowing_out    | true             | "Beans are blowing out. Ease off the blower."
+  lopsided       | true             | "Some beans blow out while the rest lie still. Reshape the walls."
   leaking        | true             | "Beans are falling out of the chamber. Mend or raise its walls."
   scorching      | true             | "Some beans are scorching. Give them more air, or less heat."
   stalled        | true             | "Many beans are lying still. Try more air, or steeper walls."
@@ -75,20 +76,27 @@ pub table Advice | is_warning: Bool | words: Str {
 // The most urgent thing to say.
 pub fn Report.advice(self) -> Advice {
   // No bean scorches without a warning, and only the loss of beans is more urgent.
-  claim if @phase == :roasting and @scorching > 0 { result is :scorching | :blowing_out | :leaking }
+  claim if @phase == :roasting and @scorching > 0 {
+    result is :scorching | :blowing_out | :lopsided | :leaking
+  }
+
   claim if result == :scorching { @scorching > 0 }
 
   // The player is never told to ease the blower while too few beans are circulating.
   claim if result == :blowing_out { @seconds < 12 or @percent_circulating() >= 60 }
+  claim if result == :lopsided {
+    @in_flue > 2 and @seconds >= 12 and @percent_circulating() < 60
+  }
 
+  many_lie_still = @seconds >= 12 and @percent_circulating() < 60
   match @phase {
     :loading => :loading
     :dropping => :dropping
     :done => :done
-    :roasting if @in_flue > 2 => :blowing_out
+    :roasting if @in_flue > 2 => if many_lie_still { :lopsided } else { :blowing_out }
     :roasting if @in_funnel > 1 => :leaking
     :roasting if @scorching > 0 => :scorching
-    :roasting if @seconds >= 12 and @percent_circulating() < 60 => :stalled
+    :roasting if many_lie_still => :stalled
     :roasting if @cracked > batch.size / 4 => :cracking
     :roasting => if @celsius >= 150 { :browning } else { :drying }
   }

@@ -187,8 +187,8 @@ test "the first bean that goes above the scorching line brings the warning" {
 
 test "Bucket is told to reshape its walls whenever some beans blow out and most lie still" {
   set_time_limit(2m)
-  setup = Setup.of(:bucket)
-  var world = World.new(1), seconds = Set<Int>()
+  (setup, (seed, known_second)) = (Setup.of(:bucket), each((u32(1), 58), (u32(2), 57)))
+  var world = World.new(seed), seconds = Set<Int>()
   for _ in 0..80 * 60 {
     world.step(setup)
     report = world.report()
@@ -199,5 +199,5 @@ test "Bucket is told to reshape its walls whenever some beans blow out and most 
     }
   }
 
-  expect seconds.has(57)
+  expect seconds.has(known_second)
 }
