@@ -201,3 +201,30 @@ test "Bucket is told to reshape its walls whenever some beans blow out and most 
 
   expect seconds.has(known_second)
 }
+
+// Fountain, with a line ruled between the tops of its walls.
+fn lidded(setup: Setup) -> Setup {
+  var closed = setup
+  closed.chamber.draw(vec2(13.0, 11.0), vec2(48.0, 11.0))
+  closed
+}
+
+test "a lid stops the roast, which goes on gently once it's taken off" {
+  set_time_limit(4m)
+  open = Setup.of(:fountain)
+  closed = lidded(open)
+  var world = World.new(1)
+  while world.report().seconds < 5 { world.step(open) }
+  for _ in 0..60 * 60 { world.step(closed) }
+  expect world.report().census.chamber == 480 and world.report().circulating == 0
+  expect world.roaster.batch.beans.all(one => one.color < 300_000)
+
+  for _ in 0..10 * 60 {
+    world.step(open)
+    expect world.report().in_flue == 0
+  }
+
+  for _ in 0..80 * 60 { world.step(open) }
+  expect world.roaster.phase == :done
+  expect world.roaster.batch.beans.count(one => 450_000 <= one.color < 650_000) > 200
+}
