@@ -150,16 +150,20 @@ fn Air.blow(edit self, blast: Blast) {
   // A fan that's winding down never quite reaches zero.
   if blast.speed < 0.01 { return }
 
-  (jet, velocity) = (blast.jet, blast.jet.direction() * blast.speed)
-  for column in jet.column - chamber.jet_half_width..=jet.column + chamber.jet_half_width {
-    (mouth, above) = (index(column, jet.row), index(column, jet.row - 1))
-    if @filling[above] == :solid { continue }
-    @down[mouth] = velocity.y
-    @down[above] = velocity.y * @ease_down[above]
-    @across[above] = velocity.x * @ease_across[above]
-    @across[above + 1] = velocity.x * @ease_across[above + 1]
-    (@celsius[mouth], @celsius[above]) = (blast.celsius, blast.celsius)
+  for cell in blast.jet.outlets() {
+    if @filling[index_of(cell)] != :solid { @blow_into(cell, blast) }
   }
+}
+
+// One part of a jet's mouth, which is just under this cell. Air and heat come in nowhere else.
+pub fn Air.blow_into(edit self, cell: Cell, blast: Blast) {
+  (above, velocity) = (index_of(cell), blast.jet.direction() * blast.speed)
+  mouth = above + width
+  @down[mouth] = velocity.y
+  @down[above] = velocity.y * @ease_down[above]
+  @across[above] = velocity.x * @ease_across[above]
+  @across[above + 1] = velocity.x * @ease_across[above + 1]
+  (@celsius[mouth], @celsius[above]) = (blast.celsius, blast.celsius)
 }
 
 // Finds the pressure at which as much air leaves each cell as enters it. A few rounds are enough,

@@ -38,6 +38,15 @@ pub fn Jet.moved_to(self, mouth: Point) -> Jet {
 
 pub fn Jet.mouth(self) -> Point { vec2(F64(@column) + 0.5, F64(@row)) }
 
+// The cells that the parts of its mouth open into.
+pub fn Jet.outlets(self) -> List<Cell> {
+  claim every cell: Cell {
+    result.has(cell) == (@covers(cell + board.columns) and not @covers(cell))
+  }
+
+  List.filled_by(2 * jet_half_width + 1, k => board.cell_at(@column - jet_half_width + k, @row - 1))
+}
+
 pub fn Jet.direction(self) -> Point {
   angle = F64(@aim).to_radians()
   vec2(angle.sin(), -angle.cos())
