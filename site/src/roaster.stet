@@ -8,6 +8,7 @@ import ./board { Cell, Field }
 import ./chamber { Chamber, Percent }
 import ./designs { Design }
 import ./grade { Grade }
+import ./sealing
 
 pub const steps_a_second = 60
 const steps_to_fall = 140
@@ -104,6 +105,9 @@ fn Roaster.solids(self, setup: Setup) -> Field<Bool> {
 }
 
 fn Roaster.blow(edit self, setup: Setup, solids: Field<Bool>) {
+  // A jet gives air and heat only where they have a way out.
+  claim before Air.blow_into(_, cell, _) { sealing.has_way_out(cell, solids) }
+
   @fan += ((if @phase == :roasting { F64(setup.blower) / 100.0 } else { 0.0 }) - @fan) * 0.04
   if not @is_shut() { @air.vent() }
   @air.step(@filling(solids), if @is_shut() { @blasts(setup) } else { [] })
