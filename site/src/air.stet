@@ -31,7 +31,10 @@ const pressure_rounds = 12
 
 type Grid<T> = List<T> where it.size == width * height
 
-pub type Filling = nothing | bean | solid
+// Air that's `trapped` in a pocket lies still and has no pressure, with or without a bean in it.
+pub type Filling = nothing | bean | solid | trapped
+
+pub fn Filling.lets_air_through(self) -> Bool { self is :nothing | :bean }
 
 // What a jet blows. Its speed is in cells for each step.
 pub data Blast { jet: Jet, speed: F64, celsius: F64 }
@@ -57,6 +60,10 @@ fn index(column: Int, row: Int) -> Int { (row + 1) * width + column + 1 }
 fn index_of(cell: Cell) -> Int { index(cell % board.columns, cell / board.columns) }
 
 pub fn Air.step(edit self, filling: Field<Filling>, blasts: [Blast]) {
+  claim before Air.blow_into(_, cell, _) {
+    filling[cell].lets_air_through() and blasts.any(one => one.jet.outlets().has(cell))
+  }
+
   @fill(filling)
   @carry()
   @mix()
@@ -66,6 +73,8 @@ pub fn Air.step(edit self, filling: Field<Filling>, blasts: [Blast]) {
 }
 
 fn Air.fill(edit self, filling: Field<Filling>) {
+  claim every cell: Cell { @filling[index_of(cell)] == filling[cell] }
+
   for cell, what in filling { @filling[index_of(cell)] = what }
   for row in 0..=board.rows {
     for column in 0..board.columns {
@@ -80,7 +89,7 @@ fn Air.fill(edit self, filling: Field<Filling>) {
 }
 
 fn ease(one: Filling, other: Filling, by_beans: [F64]) -> F64 {
-  if one == :solid or other == :solid { return 0.0 }
+  if not one.lets_air_through() or not other.lets_air_through() { return 0.0 }
   beans = (if one == :bean { 1 } else { 0 }) + (if other == :bean { 1 } else { 0 })
   1.0 / (1.0 + by_beans[beans])
 }
@@ -151,7 +160,7 @@ fn Air.blow(edit self, blast: Blast) {
   if blast.speed < 0.01 { return }
 
   for cell in blast.jet.outlets() {
-    if @filling[index_of(cell)] != :solid { @blow_into(cell, blast) }
+    if @filling[index_of(cell)].lets_air_through() { @blow_into(cell, blast) }
   }
 }
 
@@ -174,7 +183,7 @@ fn Air.find_pressure(edit self) {
     openness = @ease_across[k] + @ease_across[k + 1] + @ease_down[k] + @ease_down[k + width]
     inflow[k] = @across[k] - @across[k + 1] + @down[k] - @down[k + width]
 
-    // A slight leak keeps the pressure finite in a sealed chamber.
+    // A slight leak keeps the pressure finite in a pocket that has no jet, and so isn't `trapped`.
     if openness > 0.0 { share[k] = 1.0 / (openness + 0.0005) } else { @pressure[k] = 0.0 }
   }
 

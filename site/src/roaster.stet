@@ -5,7 +5,7 @@ import ./air { Air, Blast, Filling }
 import ./batch { Batch }
 import ./bean { Bean, Gust }
 import ./board { Cell, Field }
-import ./chamber { Chamber, Percent }
+import ./chamber { Chamber, Jet, Percent }
 import ./designs { Design }
 import ./grade { Grade }
 import ./sealing
@@ -110,7 +110,7 @@ fn Roaster.blow(edit self, setup: Setup, solids: Field<Bool>) {
 
   @fan += ((if @phase == :roasting { F64(setup.blower) / 100.0 } else { 0.0 }) - @fan) * 0.04
   if not @is_shut() { @air.vent() }
-  @air.step(@filling(solids), if @is_shut() { @blasts(setup) } else { [] })
+  @air.step(@filling(solids, setup.chamber.jets), if @is_shut() { @blasts(setup) } else { [] })
 }
 
 // The air as `blow` would leave it, for claims to compare with.
@@ -120,9 +120,24 @@ fn Roaster.blown(self, setup: Setup, solids: Field<Bool>) -> Air {
   after.air
 }
 
-fn Roaster.filling(self, solids: Field<Bool>) -> Field<Filling> {
+fn Roaster.filling(self, solids: Field<Bool>, jets: [Jet]) -> Field<Filling> {
+  claim every jet in jets {
+    every cell in jet.outlets() {
+      result[cell].lets_air_through() == sealing.has_way_out(cell, solids)
+    }
+  }
+
+  trapped = sealing.trapped_air(solids, jets)
   List.filled_by(board.cell_count, cell => {
-    if solids[cell] { :solid } else if @batch.occupants[cell] is none { :nothing } else { :bean }
+    if solids[cell] {
+      :solid
+    } else if trapped[cell] {
+      :trapped
+    } else if @batch.occupants[cell] is none {
+      :nothing
+    } else {
+      :bean
+    }
   })
 }
 

@@ -213,3 +213,16 @@ test "a pocket's air lies still, and none is stored up, however it's sealed and 
   expect roaster.air.velocity(board.cell_at(30, 48)).length() == 0.0
   expect fastest_air(edit roaster, open, 60) < max(1.2 * usual, escaping)
 }
+
+test "air gets out by the bottom, but not between two walls that meet at a corner" {
+  var solids = List.filled_by(board.cell_count, cell => cell / 60 == 20)
+  jets = [Jet { column: 30, row: 30 }]
+  expect not sealing.trapped_air(solids, jets).has(true)
+
+  // This floor steps down a row, where its two halves only touch.
+  for column in 0..60 {
+    solids[board.cell_at(column, if column < 10 { 40 } else { 41 })] = true
+  }
+
+  expect sealing.trapped_air(solids, jets).count(is_trapped => is_trapped) == 19 * 60 + 50
+}
