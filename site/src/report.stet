@@ -1,9 +1,11 @@
 // The figures that the page shows about a batch, and a word of advice.
 import ./batch { Census }
 import ./bean
+import ./chamber { Chamber }
 import ./cupping
 import ./journal { Journal }
 import ./roaster { Phase, Roaster }
+import ./sealing
 
 const color_bins = 32
 
@@ -64,6 +66,7 @@ pub table Advice | is_warning: Bool | words: Str {
   drying         | false            | "The beans are drying. They'll get lighter as they do."
   browning       | false            | "They're browning and swelling, and the air lifts them higher."
   cracking       | false            | "First crack! They puff up as they pop, so watch the top."
+  sealed_in      | true             | "A jet is sealed in. Give its air a way out."
   blowing_out    | true             | "Beans are blowing out. Ease off the blower."
   lopsided       | true             | "Some beans blow out while the rest lie still. Reshape the walls."
   leaking        | true             | "Beans are falling out of the chamber. Mend or raise its walls."
@@ -74,10 +77,13 @@ pub table Advice | is_warning: Bool | words: Str {
 }
 
 // The most urgent thing to say.
-pub fn Report.advice(self) -> Advice {
-  // No bean scorches without a warning, and only the loss of beans is more urgent.
+pub fn Report.advice(self, built: Chamber) -> Advice {
+  claim (result == :sealed_in)
+    == (@phase == :roasting and any jet in built.jets { sealing.is_sealed(jet, built.solids()) })
+
+  // No bean scorches without a warning. Only a sealed jet or the loss of beans is more urgent.
   claim if @phase == :roasting and @scorching > 0 {
-    result is :scorching | :blowing_out | :lopsided | :leaking
+    result is :scorching | :sealed_in | :blowing_out | :lopsided | :leaking
   }
 
   claim if result == :scorching { @scorching > 0 }
@@ -93,6 +99,7 @@ pub fn Report.advice(self) -> Advice {
     :loading => :loading
     :dropping => :dropping
     :done => :done
+    :roasting if sealing.sealed_jets(built).has(true) => :sealed_in
     :roasting if @in_flue > 2 => if many_lie_still { :lopsided } else { :blowing_out }
     :roasting if @in_funnel > 1 => :leaking
     :roasting if @scorching > 0 => :scorching

@@ -1,12 +1,17 @@
 // Where air is sealed in. It reaches the room by the board's top or bottom, and passes between
 // beans, but not through walls or jets, even where those meet only at a corner.
 import ./board { Cell, Field }
-import ./chamber { Jet }
+import ./chamber { Chamber, Jet }
 
 // ## The rule
 
 pub spec fn has_way_out(cell: Int, solids: Field<Bool>) -> Bool {
   is_linked(cell, top_and_bottom(), solids)
+}
+
+// No part of the jet's mouth has a way out.
+pub spec fn is_sealed(jet: Jet, solids: Field<Bool>) -> Bool {
+  every cell in jet.outlets() { not has_way_out(cell, solids) }
 }
 
 fn top_and_bottom() -> List<Cell> {
@@ -44,6 +49,15 @@ spec fn share_a_side(one: Int, other: Int) -> Bool {
 }
 
 // ## Finding it
+
+// Whether each of the chamber's jets is wholly sealed in.
+pub fn sealed_jets(built: Chamber) -> List<Bool> {
+  claim result.size == built.jets.size
+  claim every k, jet in built.jets { result[k] == is_sealed(jet, built.solids()) }
+
+  vented = spread(top_and_bottom(), built.solids())
+  built.jets.map(jet => jet.outlets().all(cell => not vented[cell]))
+}
 
 // The pockets with no way out that a jet opens into. A pocket with no jet is left out, since
 // nothing is blown into it.

@@ -1,5 +1,5 @@
-import test_tabs { BrowserTab, becomes_true, css }
-import ./looking { open_roaster, open_with_setup }
+import test_tabs { BrowserTab, becomes_true, css, wait }
+import ./looking { drag, open_roaster, open_with_setup }
 
 with test_tabs
 
@@ -26,4 +26,18 @@ test "the opening roast is a good cup, with no bean scorched" {
   expect becomes_true(80s, () => tab.is_visible("New batch"))
   expect tab.texts(css(".advice > *"))[..2] == ["75", "A good cup, with a few stragglers."]
   expect scorched_figure(tab) == ["Scorched", "0"]
+}
+
+test "a lid is pointed out for as long as it's on, even in a pause" {
+  set_time_limit(4m)
+  (tab, warning) = (open_roaster(), "A jet is sealed in. Give its air a way out.")
+  wait(8s)
+  tab.click("Line")
+  drag(tab, [(13.0, 11.0), (48.0, 11.0)])
+  wait(1s)
+  expect tab.texts(css(".advice.urgent")) == [warning]
+
+  tab.click("Pause")
+  tab.click("Undo")
+  expect not tab.is_visible(warning)
 }

@@ -2,13 +2,14 @@ import vectors { vec2 }
 import ./puffs { Kind }
 import ./report { Advice }
 import ./designs { Design }
+import ./board
 
 // Each piece of advice that a roast gives, in the order that they first come up.
 fn advice_for(setup: Setup, seconds: Int) -> List<Advice> {
   var world = World.new(1), given = Set<Advice>()
   for _ in 0..seconds * 4 {
     for _ in 0..15 { world.step(setup) }
-    given.add(world.report().advice())
+    given.add(world.report().advice(setup.chamber))
   }
 
   given.keys()
@@ -178,11 +179,11 @@ test "the first bean that goes above the scorching line brings the warning" {
   setup = Setup { ..Setup.of(:twins), blower: 54, celsius: 300 }
   var world = World.new(1)
   while world.roaster.batch.count_scorched() == 0 {
-    expect world.report().advice() != :scorching
+    expect world.report().advice(setup.chamber) != :scorching
     world.step(setup)
   }
 
-  expect world.report().scorching == 1 and world.report().advice() == :scorching
+  expect world.report().scorching == 1 and world.report().advice(setup.chamber) == :scorching
 }
 
 test "Bucket is told to reshape its walls whenever some beans blow out and most lie still" {
@@ -193,7 +194,7 @@ test "Bucket is told to reshape its walls whenever some beans blow out and most 
     world.step(setup)
     report = world.report()
     if report.in_flue > 2 and report.percent_circulating() < 60 and report.seconds >= 12 {
-      expect report.advice().words
+      expect report.advice(setup.chamber).words
         == "Some beans blow out while the rest lie still. Reshape the walls."
       seconds.add(report.seconds)
     }
@@ -216,6 +217,7 @@ test "a lid stops the roast, which goes on gently once it's taken off" {
   var world = World.new(1)
   while world.report().seconds < 5 { world.step(open) }
   for _ in 0..60 * 60 { world.step(closed) }
+  expect world.report().advice(closed.chamber) == :sealed_in
   expect world.report().census.chamber == 480 and world.report().circulating == 0
   expect world.roaster.batch.beans.all(one => one.color < 300_000)
 
@@ -225,6 +227,43 @@ test "a lid stops the roast, which goes on gently once it's taken off" {
   }
 
   for _ in 0..80 * 60 { world.step(open) }
-  expect world.roaster.phase == :done
-  expect world.roaster.batch.beans.count(one => 450_000 <= one.color < 650_000) > 200
+  colors = world.roaster.batch.beans.map(one => one.color).sorted()
+  expect world.roaster.phase == :done and 450_000 <= colors[240] < 650_000
+}
+
+// The speed and the temperature of the air just over each jet.
+fn over_jets(world: World, setup: Setup) -> List<(F64, F64)> {
+  setup.chamber.jets.map(jet => {
+    cell = board.cell_at(jet.column, jet.row - 1)
+    (world.roaster.air.velocity(cell).length(), world.roaster.air.temperature(cell))
+  })
+}
+
+test "one twin stalls under a lid while the other blows on, and blows again through a gap" {
+  set_time_limit(2m)
+  var setup = Setup.of(:twins), world = World.new(1)
+  while world.report().seconds < 3 { world.step(setup) }
+  setup.chamber.draw(vec2(14.4, 44.0), vec2(29.0, 44.0))
+  for _ in 0..5 * 60 { world.step(setup) }
+  [left, right] = over_jets(world, setup) else panic("there are two")
+
+  // The air that was shut in takes a while to cool from 265 °C.
+  expect left.0 == 0.0 and left.1 < 150.0 and right.0 > 0.7 and right.1 > 250.0
+  expect world.report().advice(setup.chamber) == :sealed_in
+
+  setup.chamber.erase(vec2(21.5, 44.0), vec2(21.5, 44.0))
+  for _ in 0..60 { world.step(setup) }
+  expect over_jets(world, setup).all(air => air.0 > 0.7 and air.1 > 250.0)
+  expect world.report().advice(setup.chamber) != :sealed_in
+}
+
+test "a jet is only called sealed in once all of its mouth is walled over" {
+  var built = Design.fountain.chamber()
+  report = Report { ..World.new(1).report(), phase: :roasting, in_flue: 9, scorching: 9 }
+  for column in 28..=32 {
+    expect report.advice(built) == :blowing_out
+    built.depths[board.cell_at(column, 49)] = 1.0
+  }
+
+  expect report.advice(built) == :sealed_in
 }

@@ -5,17 +5,18 @@ import ./charts { Colors, Curve }
 
 pub view Readout() {
   live report = session.report
+  live advice = @report.advice(session.setup.chamber)
 
   <section aria-label="Roast">
     <div class="heading">
       <h2>"Batch {session.batch_number}"</h2>
       <span role="timer">"{@report.seconds / 60}:{(@report.seconds % 60).zero_pad(2)}"</span>
     </div>
-    <div class="advice" class.urgent={@report.advice().is_warning} role="status">
+    <div class="advice" class.urgent={@advice.is_warning} role="status">
       if session.judged is some(cupping) {
         <Score cupping={cupping}/>
       } else {
-        {@report.advice().words}
+        {@advice.words}
       }
     </div>
     <dl class="figures">
