@@ -515,3 +515,13 @@ test "a wall that the player drew is still there after a reload, and no tour rep
   develop(tab)
   expect is_steel(color_at(tab, 4.0, 40.0)) and tab.is_visible("Batch 1")
 }
+
+test "a jet that's sealed in goes dark, and the other stays lit" {
+  set_time_limit(4m)
+  tab = open_roaster()
+  tab.click("Twins")
+  wait(6s)
+  drag(tab, [(14.4, 44.0), (29.0, 44.0)])
+  develop(tab)
+  expect color_at(tab, 21.5, 50.6).r < 70 and color_at(tab, 39.5, 50.6).r > 200
+}

@@ -6,6 +6,7 @@ import shading { Quad, black }
 import ../batch { BeanId }
 import ../layout { board_size }
 import ../roaster { Setup }
+import ../sealing
 import ../world { World }
 import ./beans { Sprite }
 import ./chamber { Nozzle }
@@ -61,8 +62,14 @@ fn draw_chamber(edit pass: g.RenderPass, world: World, setup: Setup, look: Look)
   )
 
   fire = world.roaster.fan * F64(setup.celsius) / F64(roaster.hottest)
+  var nozzles = List<Nozzle>()
+  for k, is_sealed in sealing.sealed_jets(setup.chamber) {
+    jet = setup.chamber.jets[k]
+    nozzles.push(Nozzle.of(jet, if is_sealed { 0.0 } else { fire * F64(jet.strength) / 100.0 }))
+  }
+
   pass.draw_quads(
-    gpu.Buffer.of(setup.chamber.jets.map(jet => Nozzle.of(jet, fire * F64(jet.strength) / 100.0))),
+    gpu.Buffer.of(nozzles),
     :alpha,
     nozzle => nozzle.quad(),
     (pixel, nozzle) => nozzle.color_at(pixel.position_2d(), solidity, look),
