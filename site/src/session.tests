@@ -20,12 +20,21 @@ test "a scorched batch is called so, and its scorched beans are counted until th
   expect scorched_figure(tab) == ["Scorched", "0"]
 }
 
-test "the opening roast is a good cup, with no bean scorched" {
+test "the opening roast is a good cup, with no bean scorched and each grade labelled" {
   set_time_limit(8m)
   tab = open_roaster()
   expect becomes_true(80s, () => tab.is_visible("New batch"))
   expect tab.texts(css(".advice > *"))[..2] == ["75", "A good cup, with a few stragglers."]
   expect scorched_figure(tab) == ["Scorched", "0"]
+
+  for width in [1280, 390] {
+    tab.resize(width, 800)
+    expect tab.texts(css(".stage text"))
+      == ["Pale 12", "Light 93", "Medium 245", "Dark 126", "Burnt 4"]
+    (stage, boxes) = (tab.bounding_box(css(".stage")), tab.bounding_boxes(css(".stage text")))
+    expect boxes[0].x >= stage.x and boxes[4].x + boxes[4].width <= stage.x + stage.width
+    for k in 1..5 { expect boxes[k - 1].x + boxes[k - 1].width < boxes[k].x }
+  }
 }
 
 test "a lid is pointed out for as long as it's on, even in a pause" {
