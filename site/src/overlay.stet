@@ -4,8 +4,10 @@ import ./board
 import ./chamber { Jet, Point }
 import ./cursor
 import ./gesture
+import ./labels
 import ./layout
 import ./session
+import ./tray { Spot }
 
 // An SVG fits its view box to the stage just as the camera does, so it can use the same places.
 pub view Overlay() {
@@ -36,17 +38,13 @@ view Cross(at: Point, is_down: Bool) {
 }
 
 view TrayLabels() {
-  for section in session.sections key section.grade {
+  for label in labels.of(session.sections) key label.grade {
     <text
-      x={F64(section.middle().in_picture().x)}
+      x={F64(Spot { x: label.middle, y: 0 }.in_picture().x)}
       y={F64(layout.tray_label_y)}
       text-anchor="middle"
     >
-      if section.width() >= 6000 {
-        "{section.grade.title} {section.beans.size}"
-      } else {
-        "{section.beans.size}"
-      }
+      {label.text}
     </text>
   }
 }
