@@ -3,12 +3,18 @@ import ./grade { Grade }
 import ./tray { Section }
 
 // No common font needs more than this for a letter, on average, at the size in style.css.
-const letter_width = 1250
+const letter_width = 850
+
+// The picture is in view at least this far to each side.
+const edge = 36_500
 
 pub data Label { grade: Grade, text: Text, middle: Int }
 
-// The room that it takes, with a space beside it.
-fn Label.width(self) -> Int { (@text.size + 1) * letter_width }
+// How far it reaches from its middle, with half a space to spare.
+fn Label.reach(self) -> Int { (@text.size + 1) * letter_width / 2 }
+
+fn Label.left(self) -> Int { @middle - @reach() }
+fn Label.right(self) -> Int { @middle + @reach() }
 
 pub fn of(sections: [Section]) -> List<Label> {
   // Each section has a label, with its grade and its count.
@@ -17,21 +23,53 @@ pub fn of(sections: [Section]) -> List<Label> {
     result[k].text == "{section.grade.title} {section.beans.size}"
   }
 
-  // They're in the sections' order, and none overlaps another.
-  claim every later in 0..result.size {
-    every earlier in 0..later {
-      result[earlier].middle + result[earlier].width() / 2
-        <= result[later].middle - result[later].width() / 2
-    }
-  }
+  claim are_apart(result)
 
-  sections.map(section => Label {
+  var row = sections.map(section => Label {
     grade: section.grade,
-    text: if section.width() >= 6000 {
-      "{section.grade.title} {section.beans.size}"
-    } else {
-      "{section.beans.size}"
-    },
+    text: "{section.grade.title} {section.beans.size}",
     middle: section.middle().x,
   })
+
+  // Crowded labels give way equally to both sides, and are then kept within the picture.
+  (rightward, leftward) = (pushed_right(row), pushed_left(row))
+  for k, edit label in row {
+    label.middle = (rightward[k].middle + leftward[k].middle) / 2
+  }
+
+  pushed_left(pushed_right(row))
+}
+
+// They run from left to right, and none overlaps another.
+spec fn are_apart(row: [Label]) -> Bool {
+  every later in 0..row.size {
+    every earlier in 0..later { row[earlier].right() <= row[later].left() }
+  }
+}
+
+fn pushed_right(take row: List<Label>) -> List<Label> {
+  var limit = -edge
+  for edit label in row {
+    label.middle = max(label.middle, limit + label.reach())
+    limit = label.right()
+  }
+
+  row
+}
+
+fn pushed_left(take row: List<Label>) -> List<Label> {
+  claim are_apart(result)
+
+  var limit = edge
+  for k in reverse 0..row.size {
+    invariant every later in k..row.size { limit <= row[later].left() }
+    invariant every later in k..row.size {
+      every earlier in k..later { row[earlier].right() <= row[later].left() }
+    }
+
+    row[k].middle = min(row[k].middle, limit - row[k].reach())
+    limit = row[k].left()
+  }
+
+  row
 }
