@@ -412,6 +412,14 @@ test "the page fits a phone" {
   expect tab.bounding_box(css("canvas")).width == 390.0
 }
 
+test "a phone's first screen has the advice" {
+  set_time_limit(4m)
+  tab = open_roaster()
+  tab.resize(390, 800)
+  advice = tab.bounding_box(css(".advice"))
+  expect advice.y + advice.height <= 800.0
+}
+
 test "a double click on the main button counts as one press" {
   set_time_limit(4m)
   tab = open_roaster()
