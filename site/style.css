@@ -93,5 +93,15 @@ figure .linen { background: #e6dcc8; }
 }
 
 @media (max-width: 620px) {
-  main { grid-template: "title" auto "stage" auto "left" auto "right" auto / minmax(0, 1fr); }
+  main { grid-template: "title" "stage" "advice" "left" "heading" "figures" "charts" / minmax(0, 1fr); }
+
+  /* The advice leaves its panel, and the machine leaves room for it and for the two sliders. */
+  .panel.right, .panel.right section:first-child { display: contents; }
+  .stage { height: min(112vw, 82dvh, max(100dvh - 300px, 300px)); }
+  header { padding: 6px 20px 0; }
+  .advice { grid-area: advice; min-height: 5.5em; margin: 4px 20px 0; }
+  .panel.left section:first-child { gap: 8px; margin-top: 0; padding-top: 8px; border-top: 0; }
+  .panel.right .heading { grid-area: heading; margin: 26px 20px 12px; }
+  .figures { grid-area: figures; margin: 0 20px; }
+  .panel.right section:last-child { grid-area: charts; margin: 16px 20px 20px; }
 }

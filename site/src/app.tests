@@ -412,12 +412,12 @@ test "the page fits a phone" {
   expect tab.bounding_box(css("canvas")).width == 390.0
 }
 
-test "a phone's first screen has the advice" {
+test "a phone's first screen has the advice, and still has the main button" {
   set_time_limit(4m)
   tab = open_roaster()
   tab.resize(390, 800)
-  advice = tab.bounding_box(css(".advice"))
-  expect advice.y + advice.height <= 800.0
+  (advice, button) = (tab.bounding_box(css(".advice")), tab.bounding_box("Drop the batch"))
+  expect advice.y + advice.height <= 800.0 and button.y + button.height <= 800.0
 }
 
 // What a player needs while roasting is all on the screen, and no part of it covers another.
