@@ -226,3 +226,26 @@ test "air gets out by the bottom, but not between two walls that meet at a corne
 
   expect sealing.trapped_air(solids, jets).count(is_trapped => is_trapped) == 19 * 60 + 50
 }
+
+test "a gentle roast takes longer, and no bean gets hotter than the heat that's set" {
+  set_time_limit(4m)
+  setup = Setup { ..Setup.of(:twins), blower: 55, celsius: 180 }
+  var roaster = Roaster.new(1)
+  for _ in 0..125 * steps_a_second {
+    roaster.step(setup)
+    expect roaster.batch.beans.all(bean => bean.temperature <= 180_000)
+  }
+
+  expect roaster.phase == :done and roaster.roasting_steps / steps_a_second == 110
+  expect count(roaster, :medium) == 480
+  expect Cupping.of_batch(roaster.batch, :medium)
+    == Cupping { score: 95, grade: :medium, verdict: :superb }
+}
+
+test "with its valve shut, a jet leaves the beans cold and raw" {
+  set_time_limit(2m)
+  var setup = Setup.of(:fountain)
+  setup.chamber.jets[0].strength = 0
+  beans = roast(setup, 33).batch.in_chamber()
+  expect beans.size == 480 and beans.all(bean => bean.temperature == 20_000 and bean.color == 0)
+}
