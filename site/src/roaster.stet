@@ -142,6 +142,14 @@ fn Roaster.filling(self, solids: Field<Bool>, jets: [Jet]) -> Field<Filling> {
 }
 
 fn Roaster.blasts(self, setup: Setup) -> List<Blast> {
+  // Each jet blows at just the heat that's set, and in proportion to its valve.
+  claim result.size == setup.chamber.jets.size
+  claim every k, jet in setup.chamber.jets {
+    result[k].jet == jet
+      and result[k].celsius == F64(setup.celsius)
+      and identical(result[k].speed, 1.6 * @fan * F64(jet.strength) / 100.0)
+  }
+
   setup.chamber.jets.map(jet => Blast {
     jet,
     speed: top_jet_speed * @fan * F64(jet.strength) / 100.0,

@@ -249,3 +249,40 @@ test "with its valve shut, a jet leaves the beans cold and raw" {
   beans = roast(setup, 33).batch.in_chamber()
   expect beans.size == 480 and beans.all(bean => bean.temperature == 20_000 and bean.color == 0)
 }
+
+// Each jet has a short pipe to itself, so all that it blows can be measured there.
+test "each jet blows at the heat that's set, as hard as the blower and its own valve say" (
+  blower: Percent,
+  celsius: Celsius,
+  settings: [(Percent, chamber.Aim); 4],
+) {
+  set_time_limit(4m)
+  jets = List.filled_by(4, k => Jet {
+    column: 7 + 15 * k,
+    row: 10,
+    strength: settings[k].0,
+    aim: settings[k].1,
+  })
+
+  depths = List.filled_by(board.cell_count, cell => if cell / 60 < 6 or cell % 15 is 5..=9 {
+    -1.0
+  } else {
+    1.0
+  })
+
+  setup = Setup { chamber: Chamber { depths, jets }, blower, celsius }
+  solids = setup.chamber.solids()
+  var roaster = Roaster { ..Roaster.new(1), phase: :roasting }
+  for _ in 0..3 * steps_a_second { roaster.blow(setup, solids) }
+
+  for jet in jets {
+    speed = 1.6 * F64(blower * jet.strength) / 10_000.0
+    pipe = List.filled_by(5, k => roaster.air.velocity(board.cell_at(jet.column - 2 + k, 7)))
+    expect (-pipe.sum(air => air.y) / 5.0 - speed * F64(jet.aim).to_radians().cos()).abs() < 0.011
+
+    // A jet that's all but off gives no heat.
+    heat = roaster.air.temperature(board.cell_at(jet.column, 9))
+    if speed > 0.011 { expect heat == F64(celsius) }
+    if speed < 0.01 { expect heat < 21.0 }
+  }
+}
