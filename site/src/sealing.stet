@@ -95,13 +95,14 @@ fn spread(starts: [Cell], blocked: Field<Bool>) -> Field<Bool> {
     invariant search.is_sound(starts, blocked)
     invariant every start in starts[..k] { blocked[start] or search.reached[start] }
 
-    proof links(cell, Steps { count: 0 }, starts, blocked)
     search.visit(cell, blocked)
   }
 
   while search.waiting.pop() is some(cell) {
     decreases search.waiting.size + search.reached.count(is_reached => not is_reached)
     invariant search.is_sound(starts, blocked)
+
+    // No start is forgotten, so once nothing is waiting, every path from one has been followed.
     invariant every start in starts { blocked[start] or search.reached[start] }
 
     prove every next: Cell {

@@ -39,6 +39,7 @@ const steps_between_reports = 15
 // There's a score just when the page says that the batch is on the tray.
 tested claim (@judged is not none) == (@report.phase == :done)
 
+// Its verdict is about the beans that are there.
 tested claim if @judged is some(cup) {
   cupping.overlooks_no_harm(cup.verdict, @world.roaster.batch)
 }
