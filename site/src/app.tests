@@ -100,13 +100,13 @@ test "a browser with no GPU is told so" {
 test "the readout follows the batch, and its clock can be paused or hurried" {
   set_time_limit(4m)
   tab = open_roaster()
-  expect tab.texts(css("dd")) == ["20 °C", "0%", "0%", "0", "480", "0", "0"]
+  expect tab.texts(css("dd")) == ["20 °C", "0%", "0%", "0", "480", "0", "–", "0"]
   expect tab.texts(role(:status)).has("Green beans are pouring in.")
 
   wait(6200ms)
   expect tab.texts(role(:timer)) == ["0:03"]
   expect tab.attribute(css("polyline.middle"), "points")?.starts_with("0.0,168.0 3.5,") == true
-  expect tab.texts(css("dd"))[3..] == ["480", "0", "0", "0"]
+  expect tab.texts(css("dd"))[3..] == ["480", "0", "0", "–", "0"]
 
   tab.click("Pause")
   wait(3s)
@@ -386,7 +386,7 @@ test "a roast outlasts the loss of the GPU" {
   wait(2500ms)
   develop(tab)
   expect count_along(tab, (26.0, 38.0), (35.0, 38.0), is_raw_bean) >= 4
-  expect tab.texts(css("dd"))[3..] == ["480", "0", "0", "0"]
+  expect tab.texts(css("dd"))[3..] == ["480", "0", "0", "–", "0"]
 }
 
 test "a second finger doesn't disturb the wall that the first is drawing" {

@@ -47,7 +47,7 @@ const beans_fed_each_step = 3
 pub fn Batch.new(seed: u32) -> Batch {
   claim every place in result.places { place is :chute(ride) and ride.leg == :feed }
   claim every one in result.beans { one.color == 0 and one.temperature == bean.room_temperature }
-  claim result.count_scorched() == 0
+  claim result.count_scorched() == 0 and result.count_cracked() == 0
 
   var dice = Dice.new(seed), beans = List<Bean>(), places = List<Place>()
   for id in 0..size {
@@ -181,6 +181,7 @@ pub fn Batch.step(edit self, walls: Field<Bool>, gusts: Field<Gust>) {
   claim every id in 0..size { @beans[id].color >= (old @beans)[id].color }
   claim (old self).scorches_fairly_to(self)
   claim @count_scorched() >= old @count_scorched()
+  claim @count_cracked() >= old @count_cracked()
 
   // No bean skips a stage or goes back, so none that has left the chamber comes in again.
   claim every id in 0..size { 0 <= @places[id].stage() - (old @places)[id].stage() <= 1 }
@@ -293,6 +294,13 @@ pub fn Batch.census(self) -> Census {
 }
 
 pub fn Batch.count_scorched(self) -> Int { @beans.count(one => one.is_scorched) }
+pub fn Batch.count_cracked(self) -> Int { @beans.count(one => one.has_cracked) }
+
+// The temperature of the chamber's middle bean, in degrees. Those outside it are all cold.
+pub fn Batch.middle_celsius(self) -> Int {
+  temperatures = @in_chamber().map(one => one.temperature).sorted()
+  (temperatures.get(temperatures.size / 2) else bean.room_temperature) / bean.degree
+}
 
 // The last beans are given a moment to land. One that's stuck behind a blockage isn't waited for.
 pub fn Batch.is_pouring(self) -> Bool {

@@ -22,6 +22,7 @@ pub data Report {
   scorching: Int,
   scorched: Int,
   cracked: Int,
+  first_crack: Int?,
   in_flue: Int,
   in_funnel: Int,
   colors: List<Int>,
@@ -33,7 +34,6 @@ pub fn Report.of(machine: Roaster, journal: Journal) -> Report {
 
   (beans, places) = (machine.batch.beans, machine.batch.places)
   raw_weight = beans.sum(one => one.dry_mass + bean.raw_water)
-  temperatures = machine.batch.in_chamber().map(one => one.temperature).sorted()
   var circulating = 0
   for id, place in places {
     if place is :chamber(_) and journal.is_circulating(id, machine.roasting_steps) {
@@ -43,14 +43,15 @@ pub fn Report.of(machine: Roaster, journal: Journal) -> Report {
 
   Report {
     phase: machine.phase,
-    seconds: machine.roasting_steps / roaster.steps_a_second,
+    seconds: machine.seconds(),
     census: machine.batch.census(),
-    celsius: (temperatures.get(temperatures.size / 2) else bean.room_temperature) / bean.degree,
+    celsius: machine.batch.middle_celsius(),
     percent_lighter: (raw_weight - beans.sum(one => one.weight())) * 100 / raw_weight,
     circulating,
     scorching: beans.count(one => one.temperature > bean.scorch_temperature),
     scorched: machine.batch.count_scorched(),
-    cracked: beans.count(one => one.has_cracked),
+    cracked: machine.batch.count_cracked(),
+    first_crack: machine.first_crack,
     in_flue: places.count(place => place is :chute(ride) and ride.leg == :flue),
     in_funnel: places.count(place => place is :chute(ride) and ride.leg == :funnel),
     colors: cupping.histogram(beans.map(one => one.color), color_bins),

@@ -32,16 +32,28 @@ pub fn Setup.of(design: Design) -> Setup {
 // are swung out of its way.
 pub type Phase = loading | roasting | dropping | done
 
-// `fan` follows the blower's setting, and takes a moment to get there.
+// First crack comes once more beans than this have cracked.
+const early_cracks = 120
+
+// The clock, and the temperature of the chamber's middle bean, as the batch was dropped.
+pub data Drop { second: Int, celsius: Int }
+
+// `fan` follows the blower's setting, and takes a moment to get there. `first_crack` is the clock's
+// second when that came. A batch that's all spilled or blown out has no `drop`.
 pub type Roaster {
   pub readonly batch: Batch,
   pub readonly air: Air = Air(),
   pub readonly phase: Phase = :loading,
   pub readonly roasting_steps: Int = 0,
   pub readonly fan: F64 = 0.0,
+  pub readonly first_crack: Int? = none,
+  pub readonly drop: Drop? = none,
 }
   // It's done just when every bean is on the tray.
   claim (@phase == :done) == @batch.places.all(place => place == :tray)
+  // There's no first crack without the beans to show for it, and none is missed before the drop.
+  claim if @first_crack is not none { @batch.count_cracked() > 120 }
+  claim if @phase is :loading | :roasting and @first_crack is none { @batch.count_cracked() <= 120 }
 
 pub fn Roaster.new(seed: u32) -> Roaster {
   claim result.phase == :loading
@@ -51,11 +63,25 @@ pub fn Roaster.new(seed: u32) -> Roaster {
 
 pub fn Roaster.is_shut(self) -> Bool { @phase is :loading | :roasting }
 
+// The roast's clock. It starts when the pour ends, and stops at the drop.
+pub fn Roaster.seconds(self) -> Int { @roasting_steps / steps_a_second }
+
 pub fn Roaster.drop_batch(edit self) {
   claim @phase == if old @phase == :done { Phase.done } else { Phase.dropping }
-  claim identical(@batch, old @batch)
+  claim identical(@batch, old @batch) and @first_crack == old @first_crack
+  claim (old self).notes_drop_fairly(self)
 
-  if @is_shut() { @phase = :dropping }
+  if not @is_shut() { return }
+  @phase = :dropping
+  @drop = Drop { second: @seconds(), celsius: @batch.middle_celsius() }
+}
+
+// The drop is noted just as the chamber opens, and at no other time.
+spec fn Roaster.notes_drop_fairly(self, after: Roaster) -> Bool {
+  if not @is_shut() or after.phase != :dropping { return after.drop == @drop }
+  after.drop is some(drop)
+    and drop.second == after.roasting_steps / 60
+    and drop.celsius == after.batch.middle_celsius()
 }
 
 pub fn Roaster.step(edit self, setup: Setup) {
@@ -77,13 +103,29 @@ pub fn Roaster.step(edit self, setup: Setup) {
   // A batch that's to be dropped by hand is never dropped for the player.
   claim if setup.goal is none and @phase == :dropping { old @phase == :dropping }
 
+  // First crack is noted in the step that takes the count past 120, unless that's after the drop.
+  claim if old @is_shut() and old @batch.count_cracked() <= 120 and @batch.count_cracked() > 120 {
+    @first_crack is some(second) and second == @roasting_steps / 60
+  } else {
+    @first_crack == old @first_crack
+  }
+
+  claim (old self).notes_drop_fairly(self)
+
   solids = @solids(setup)
   @blow(setup, solids)
   gusts = @air.gusts(@batch.occupants)
   @cool_air(gusts)
   if @phase == :roasting { @roasting_steps += 1 }
   @batch.step(solids, gusts)
-  @phase = next_phase(@phase, @batch, setup.goal)
+  if @phase is :loading | :roasting
+      and @first_crack is none
+      and @batch.count_cracked() > early_cracks {
+    @first_crack = @roasting_steps / steps_a_second
+  }
+
+  next = next_phase(@phase, @batch, setup.goal)
+  if next == :dropping { @drop_batch() } else { @phase = next }
 }
 
 // The batch's rules, for the player's walls and the air that the jets have just blown.

@@ -286,3 +286,28 @@ test "each jet blows at the heat that's set, as hard as the blower and its own v
     if speed < 0.01 { expect heat < 21.0 }
   }
 }
+
+test "the opening roast has first crack at 0:37, and drops at 0:54 and 216 °C" {
+  set_time_limit(4m)
+  roaster = roast(Setup.of(:fountain), 70)
+  expect roaster.first_crack == 37 and roaster.drop == Drop { second: 54, celsius: 216 }
+}
+
+test "the beans that crack as they fall make no first crack, however near it was" {
+  set_time_limit(4m)
+  setup = Setup.of(:fountain)
+  var roaster = Roaster.new(1), just_before = copy roaster
+  while roaster.batch.count_cracked() <= 120 {
+    expect roaster.first_crack is none
+    just_before = copy roaster
+    roaster.step(setup)
+  }
+
+  just_before.drop_batch()
+  run(edit just_before, setup, 8)
+  expect just_before.batch.count_cracked() > 120 and just_before.first_crack is none
+
+  roaster.drop_batch()
+  run(edit roaster, setup, 8)
+  expect roaster.first_crack == 37 and roaster.drop?.second == 37
+}

@@ -26,6 +26,7 @@ test "the opening roast is a good cup, with no bean scorched and each grade labe
   expect becomes_true(80s, () => tab.is_visible("New batch"))
   expect tab.texts(css(".advice > *"))[..2] == ["75", "A good cup, with a few stragglers."]
   expect scorched_figure(tab) == ["Scorched", "0"]
+  expect tab.texts(css(".figures > :nth-last-child(2) > *")) == ["First crack", "0:37"]
 
   for width in [1280, 390] {
     tab.resize(width, 800)

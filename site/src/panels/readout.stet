@@ -1,6 +1,7 @@
 // How the roast is going, in words and figures.
 import ../cupping { Cupping }
 import ../session
+import ../timing
 import ./charts { Colors, Curve }
 
 pub view Readout() {
@@ -10,7 +11,7 @@ pub view Readout() {
   <section aria-label="Roast">
     <div class="heading">
       <h2>"Batch {session.batch_number}"</h2>
-      <span role="timer">"{@report.seconds / 60}:{(@report.seconds % 60).zero_pad(2)}"</span>
+      <span role="timer">{timing.text(@report.seconds)}</span>
     </div>
     <div class="advice" class.urgent={@advice.is_warning} role="status">
       if session.judged is some(cupping) {
@@ -26,6 +27,7 @@ pub view Readout() {
       <Figure label="In chamber" value="{@report.census.chamber}"/>
       <Figure label="In chute" value="{@report.census.chute}"/>
       <Figure label="On tray" value="{@report.census.tray}"/>
+      <Figure label="First crack" value={timing.text_or_dash(@report.first_crack)}/>
       <Figure label="Scorched" value="{@report.scorched}"/>
     </dl>
   </section>
