@@ -1,7 +1,9 @@
-// Judging a batch by the colors of its beans, and by how many were scorched.
+// Judging a batch by the colors of its beans, by how many were scorched, and by whether it reached
+// first crack.
 import ./batch { Batch }
 import ./bean { Color }
 import ./grade { Grade }
+import ./roaster { Roaster }
 
 // A bean this far from the right color earns nothing.
 const tolerance = 450_000
@@ -14,6 +16,7 @@ pub data Cupping { score: Int, grade: Grade, verdict: Verdict }
 pub table Verdict | words: Str {
   superb          | "Sweet and even. You could sell this."
   good            | "A good cup, with a few stragglers."
+  baked           | "Baked. It never reached first crack."
   uneven          | "Muddled. Some beans had far more heat than others."
   grassy          | "Grassy and sour. Too many beans stayed pale."
   ashy            | "Ashy. Too many beans burnt."
@@ -22,10 +25,18 @@ pub table Verdict | words: Str {
   too_dark        | "Darker than you were aiming for."
 }
 
-pub fn Cupping.of_batch(beans: Batch, goal: Grade?) -> Cupping {
-  claim overlooks_no_harm(result.verdict, beans)
+pub fn Cupping.of_roast(machine: Roaster, goal: Grade?) -> Cupping {
+  claim overlooks_no_harm(result.verdict, machine.batch)
 
-  Cupping.of(beans.beans.map(one => one.color), beans.count_scorched(), goal)
+  // No batch is praised without a first crack, or called baked with one.
+  claim if result.verdict is :superb | :good {
+    machine.first_crack is not none and machine.batch.beans.count(one => one.has_cracked) > 120
+  }
+
+  claim if result.verdict == :baked { machine.first_crack is none }
+
+  colors = machine.batch.beans.map(one => one.color)
+  Cupping.of(colors, machine.batch.count_scorched(), machine.first_crack is not none, goal)
 }
 
 // For claims: praise allows only a few harmed beans, and the highest praise allows none.
@@ -40,7 +51,7 @@ pub fn overlooks_no_harm(verdict: Verdict, judged: Batch) -> Bool {
 }
 
 // With no goal, the batch is judged against the drinkable grade that's nearest its middle bean.
-pub fn Cupping.of(colors: [Color], scorched: Size, goal: Grade?) -> Cupping {
+pub fn Cupping.of(colors: [Color], scorched: Size, had_first_crack: Bool, goal: Grade?) -> Cupping {
   require colors.size > 0
   claim if goal is some(aim) {
     result.grade == aim
@@ -54,19 +65,19 @@ pub fn Cupping.of(colors: [Color], scorched: Size, goal: Grade?) -> Cupping {
   claim 0 <= result.score <= 100
   claim (result.score == 100) == colors.all(color => color == result.grade.middle())
 
-  claim is_deserved(result.verdict, result.score, colors, scorched, result.grade)
+  claim is_deserved(result.verdict, result.score, colors, scorched, had_first_crack, result.grade)
 
   // The highest praise is only for a batch that left no bean pale, and burnt none.
   claim if result.verdict == :superb {
     colors.all(color => Grade.of(color) is :light | :medium | :dark)
   }
 
-  // A player who lands every bean in the grade is praised, unless too many were scorched, and is
-  // never told that it's muddled.
+  // A player who lands every bean in the grade is praised, unless too many were scorched or it's
+  // baked, and is never told that it's muddled.
   claim if result.grade is :light | :medium | :dark
       and scorched <= 24
       and colors.all(color => Grade.of(color) == result.grade) {
-    result.verdict is :superb | :good
+    if had_first_crack { result.verdict is :superb | :good } else { result.verdict == :baked }
   }
 
   claim if colors.all(color => Grade.of(color) == Grade.of(colors[0])) { result.verdict != :uneven }
@@ -79,7 +90,8 @@ pub fn Cupping.of(colors: [Color], scorched: Size, goal: Grade?) -> Cupping {
   }
 
   score = score_for(colors, grade)
-  Cupping { score, grade, verdict: verdict_for(colors, scorched, score, reached, grade) }
+  verdict = verdict_for(colors, scorched, had_first_crack, score, reached, grade)
+  Cupping { score, grade, verdict }
 }
 
 pub spec fn credit(color: Int, grade: Grade) -> Int {
@@ -93,6 +105,7 @@ pub spec fn is_deserved(
   score: Int,
   colors: [Color],
   scorched: Int,
+  had_first_crack: Bool,
   goal: Grade,
 ) -> Bool {
   many_pale = 4 * colors.count(color => color < 300_000) > colors.size
@@ -100,8 +113,9 @@ pub spec fn is_deserved(
   is_sound = not many_pale and not many_burnt and scorched <= 24
   is_flawless = score >= 85 and scorched == 0 and colors.all(color => 300_000 <= color < 880_000)
   match verdict {
-    :superb => is_flawless
-    :good => is_sound and score >= 70 and not is_flawless
+    :superb => had_first_crack and is_flawless
+    :good => had_first_crack and is_sound and score >= 70 and not is_flawless
+    :baked => not had_first_crack and is_sound and score >= 70
     :grassy => many_pale and not many_burnt
     :ashy => many_burnt and not many_pale
     :scorched => scorched > 24 and not many_pale and not many_burnt
@@ -179,7 +193,14 @@ fn score_for(colors: [Color], grade: Grade) -> Int {
   earned * 100 / tolerance / colors.size
 }
 
-fn verdict_for(colors: [Color], scorched: Int, score: Int, reached: Grade, goal: Grade) -> Verdict {
+fn verdict_for(
+  colors: [Color],
+  scorched: Int,
+  had_first_crack: Bool,
+  score: Int,
+  reached: Grade,
+  goal: Grade,
+) -> Verdict {
   pale = colors.count(color => Grade.of(color) == :pale)
   burnt = colors.count(color => Grade.of(color) == :burnt)
   (is_pale, is_burnt) = (pale * 4 > colors.size, burnt > most_stragglers)
@@ -187,6 +208,7 @@ fn verdict_for(colors: [Color], scorched: Int, score: Int, reached: Grade, goal:
   if is_pale { return :grassy }
   if is_burnt { return :ashy }
   if scorched > most_stragglers { return :scorched }
+  if score >= 70 and not had_first_crack { return :baked }
   if score >= 85 and pale == 0 and burnt == 0 and scorched == 0 { return :superb }
   if score >= 70 { return :good }
   if reached == goal or score_for(colors, reached) < 70 { return :uneven }

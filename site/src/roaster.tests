@@ -134,7 +134,7 @@ test "a dark roast that burns 54 beans is ashy" {
   set_time_limit(4m)
   roaster = roast(Setup { ..Setup.of(:twins), blower: 57, celsius: 220, goal: :dark }, 180)
   expect roaster.phase == :done and count(roaster, :burnt) == 54
-  expect Cupping.of_batch(roaster.batch, :dark)
+  expect Cupping.of_roast(roaster, :dark)
     == Cupping { score: 85, grade: :dark, verdict: :ashy }
 }
 
@@ -238,8 +238,8 @@ test "a gentle roast takes longer, and no bean gets hotter than the heat that's 
 
   expect roaster.phase == :done and roaster.roasting_steps / steps_a_second == 110
   expect count(roaster, :medium) == 480
-  expect Cupping.of_batch(roaster.batch, :medium)
-    == Cupping { score: 95, grade: :medium, verdict: :superb }
+  expect Cupping.of_roast(roaster, :medium)
+    == Cupping { score: 95, grade: :medium, verdict: :baked }
 }
 
 test "with its valve shut, a jet leaves the beans cold and raw" {

@@ -42,6 +42,7 @@ tested claim (@judged is not none) == (@report.phase == :done)
 // Its verdict is about the beans that are there.
 tested claim if @judged is some(cup) {
   cupping.overlooks_no_harm(cup.verdict, @world.roaster.batch)
+    and (cup.verdict is not :superb | :good or @report.first_crack is not none)
 }
 
 tested claim @sections.sum(section => section.beans.size) == @report.census.tray
@@ -65,7 +66,7 @@ fn publish() {
 }
 
 fn judge() {
-  result = Cupping.of_batch(@world.roaster.batch, @setup.goal)
+  result = Cupping.of_roast(@world.roaster, @setup.goal)
   @judged = result
   @best_score = max(@best_score, result.score)
 }
