@@ -51,6 +51,7 @@ header p { margin: 4px 0 0; color: var(--muted-foreground); }
 .segmented button { flex: 1 1 auto; padding-inline: 6px; }
 .buttons { display: flex; gap: 4px; }
 .buttons .primary { flex: 1; }
+.steering { display: flex; justify-content: space-between; align-items: center; min-height: 28px; }
 .designs { display: grid; grid-template-columns: repeat(3, 1fr); gap: 6px; }
 .tools button { flex: 1; flex-direction: column; gap: 3px; height: auto; padding: 7px 0 5px; font-size: 12px; }
 .hint { min-height: 3em; margin: -4px 0 -6px; font-size: 12.5px; color: var(--muted-foreground); }

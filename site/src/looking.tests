@@ -1,7 +1,7 @@
 // Helpers for the tests that look at the picture. Places are in the board's cells.
 import json
 import shading { Vec2 }
-import test_tabs { BrowserTab, TestColor, css, open_blank_tab, wait }
+import test_tabs { BrowserTab, TestColor, becomes_true, css, open_blank_tab, role, wait }
 import ./roaster { Setup }
 import ./world { World }
 
@@ -24,6 +24,12 @@ pub fn open_with_setup(setup: Setup) -> BrowserTab {
   tab.reload()
   tab.set_gpu_drawing(false)
   tab
+}
+
+pub fn sliders(tab: BrowserTab) -> List<Text> { tab.texts(css("[aria-label=Roaster] output")) }
+
+pub fn wait_for_clock(tab: BrowserTab, time: Str) {
+  expect becomes_true(2m, () => tab.texts(role(:timer)) == [time])
 }
 
 // Lets two frames be drawn.

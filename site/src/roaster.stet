@@ -8,6 +8,7 @@ import ./board { Cell, Field }
 import ./chamber { Chamber, Jet, Percent }
 import ./designs { Design }
 import ./grade { Grade }
+import ./profile { Profile, Setting }
 import ./sealing
 
 pub const steps_a_second = 60
@@ -20,12 +21,68 @@ pub const coolest = 150
 pub const hottest = 350
 pub type Celsius = Int where coolest <= it <= hottest
 
+// Whether the profile is switched on, and if so, whether the player has taken over from it.
+pub type Steering = off | in_charge | taken_over
+pub Steering is Json
+
 // All that the player controls. With no `goal`, the batch stays in until it's dropped by hand.
-pub data Setup { chamber: Chamber, blower: Percent, celsius: Celsius, goal: Grade? = :medium }
+// `blower` and `celsius` don't count while the profile is in charge. It never writes them, so a
+// Setup only changes when the player changes it.
+pub data Setup {
+  chamber: Chamber,
+  blower: Percent,
+  celsius: Celsius,
+  goal: Grade? = :medium,
+  profile: Profile = Profile(),
+  steering: Steering = :off,
+}
+
 pub Setup is Json
 
 pub fn Setup.of(design: Design) -> Setup {
   Setup { chamber: design.chamber(), blower: design.blower, celsius: design.celsius }
+}
+
+// Where the sliders are at this second of the roast's clock.
+pub fn Setup.setting_at(self, second: Int) -> Setting {
+  require second >= 0
+  claim if @steering == :in_charge {
+    @profile.gives(second, result)
+  } else {
+    result.blower == @blower and result.celsius == @celsius
+  }
+
+  if @steering == :in_charge {
+    @profile.at(second)
+  } else {
+    Setting { blower: @blower, celsius: @celsius }
+  }
+}
+
+// Sets both sliders, and takes over from the profile if that's in charge.
+pub fn Setup.set_by_hand(edit self, setting: Setting) {
+  claim @steering != :in_charge and (@steering == :off) == (old @steering == :off)
+  claim @blower == setting.blower and @celsius == setting.celsius
+  claim identical(@profile, old @profile)
+
+  (@blower, @celsius) = (setting.blower, setting.celsius)
+  if @steering == :in_charge { @steering = :taken_over }
+}
+
+// Switching the profile off leaves the sliders where they are at this second.
+pub fn Setup.switch_profile(edit self, is_on: Bool, second: Int) {
+  require second >= 0
+  claim @steering == if is_on { Steering.in_charge } else { Steering.off }
+  claim is_on or @setting_at(second) == old @setting_at(second)
+  claim identical(@profile, old @profile)
+
+  if not is_on { @set_by_hand(@setting_at(second)) }
+  @steering = if is_on { :in_charge } else { :off }
+}
+
+// The same, but with the profile back in charge if it's switched on.
+pub fn Setup.resumed(self) -> Setup {
+  if @steering == :off { self } else { Setup { ..self, steering: :in_charge } }
 }
 
 // These are in the order that they happen. While the batch is `dropping`, the walls and the jets
@@ -49,6 +106,7 @@ pub type Roaster {
   pub readonly first_crack: Int? = none,
   pub readonly drop: Drop? = none,
 }
+  claim @roasting_steps >= 0
   // It's done just when every bean is on the tray.
   claim (@phase == :done) == @batch.places.all(place => place == :tray)
   // There's no first crack without the beans to show for it, and none is missed before the drop.
@@ -65,6 +123,17 @@ pub fn Roaster.is_shut(self) -> Bool { @phase is :loading | :roasting }
 
 // The roast's clock. It starts when the pour ends, and stops at the drop.
 pub fn Roaster.seconds(self) -> Int { @roasting_steps / steps_a_second }
+
+// The blower and the heat that the next step will use.
+pub fn Roaster.setting(self, setup: Setup) -> Setting {
+  claim if setup.steering == :in_charge {
+    setup.profile.gives(@roasting_steps / 60, result)
+  } else {
+    result.blower == setup.blower and result.celsius == setup.celsius
+  }
+
+  setup.setting_at(@seconds())
+}
 
 pub fn Roaster.drop_batch(edit self) {
   claim @phase == if old @phase == :done { Phase.done } else { Phase.dropping }
@@ -150,7 +219,13 @@ fn Roaster.blow(edit self, setup: Setup, solids: Field<Bool>) {
   // A jet gives air and heat only where they have a way out.
   claim before Air.blow_into(_, cell, _) { sealing.has_way_out(cell, solids) }
 
-  @fan += ((if @phase == :roasting { F64(setup.blower) / 100.0 } else { 0.0 }) - @fan) * 0.04
+  // The fan heads for the blower's setting at this second.
+  claim if @phase == :roasting {
+    identical(@fan, old @fan + (F64(@setting(setup).blower) / 100.0 - old @fan) * 0.04)
+  }
+
+  blower = @setting(setup).blower
+  @fan += ((if @phase == :roasting { F64(blower) / 100.0 } else { 0.0 }) - @fan) * 0.04
   if not @is_shut() { @air.vent() }
   @air.step(@filling(solids, setup.chamber.jets), if @is_shut() { @blasts(setup) } else { [] })
 }
@@ -188,14 +263,14 @@ fn Roaster.blasts(self, setup: Setup) -> List<Blast> {
   claim result.size == setup.chamber.jets.size
   claim every k, jet in setup.chamber.jets {
     result[k].jet == jet
-      and result[k].celsius == F64(setup.celsius)
+      and result[k].celsius == F64(@setting(setup).celsius)
       and identical(result[k].speed, 1.6 * @fan * F64(jet.strength) / 100.0)
   }
 
   setup.chamber.jets.map(jet => Blast {
     jet,
     speed: top_jet_speed * @fan * F64(jet.strength) / 100.0,
-    celsius: F64(setup.celsius),
+    celsius: F64(@setting(setup).celsius),
   })
 }
 

@@ -1,6 +1,7 @@
 import random
 import vectors { vec2 }
 import ./cupping { Cupping }
+import ./profile { profile_of, slow_start }
 
 fn run(edit roaster: Roaster, setup: Setup, seconds: Int) {
   for _ in 0..seconds * steps_a_second {
@@ -134,8 +135,7 @@ test "a dark roast that burns 54 beans is ashy" {
   set_time_limit(4m)
   roaster = roast(Setup { ..Setup.of(:twins), blower: 57, celsius: 220, goal: :dark }, 180)
   expect roaster.phase == :done and count(roaster, :burnt) == 54
-  expect Cupping.of_roast(roaster, :dark)
-    == Cupping { score: 85, grade: :dark, verdict: :ashy }
+  expect Cupping.of_roast(roaster, :dark) == Cupping { score: 85, grade: :dark, verdict: :ashy }
 }
 
 // A slow model of where air can get out. It goes over the board until nothing changes.
@@ -310,4 +310,42 @@ test "the beans that crack as they fall make no first crack, however near it was
   roaster.drop_batch()
   run(edit roaster, setup, 8)
   expect roaster.first_crack == 37 and roaster.drop?.second == 37
+}
+
+pub fn twins_by_slow_start(goal: Grade?) -> Setup {
+  Setup { ..Setup.of(:twins), goal, profile: slow_start(), steering: :in_charge }
+}
+
+test "Twins by Slow start is a good dark roast" {
+  set_time_limit(4m)
+  roaster = roast(twins_by_slow_start(:dark), 120)
+  expect count(roaster, :dark) == 475 and count(roaster, :burnt) == 5
+  expect roaster.first_crack == 86 and roaster.drop == Drop { second: 104, celsius: 212 }
+  expect Cupping.of_roast(roaster, :dark) == Cupping { score: 90, grade: :dark, verdict: :good }
+}
+
+test "Twins by Slow start is baked at Light, and sweet and even at Medium" {
+  set_time_limit(4m)
+  light = roast(twins_by_slow_start(:light), 120)
+  expect light.first_crack is none and light.drop == Drop { second: 85, celsius: 192 }
+  expect Cupping.of_roast(light, :light) == Cupping { score: 94, grade: :light, verdict: :baked }
+  expect Cupping.of_roast(roast(twins_by_slow_start(:medium), 120), :medium)
+    == Cupping { score: 92, grade: :medium, verdict: :superb }
+}
+
+// How many beans have left the chamber by the drop, and the score.
+fn loss_and_score(setup: Setup) -> (Int, Int) {
+  var roaster = Roaster.new(1)
+  while roaster.is_shut() { roaster.step(setup) }
+  lost = batch.size - roaster.batch.census().chamber
+  run(edit roaster, setup, 10)
+  (lost, Cupping.of_roast(roaster, setup.goal).score)
+}
+
+test "a profile that eases off keeps the beans that a steady blower loses" {
+  set_time_limit(4m)
+  easing = profile_of([(0, 85, 270), (25, 85, 270), (45, 75, 220)])
+  steady = Setup { ..Setup.of(:fountain), blower: 85, profile: easing }
+  expect loss_and_score(steady) == (416, 52)
+  expect loss_and_score(Setup { ..steady, steering: :in_charge }) == (1, 76)
 }

@@ -7,6 +7,7 @@ import ./cupping { Cupping }
 import ./designs { Design }
 import ./grade { Grade }
 import ./journal { Entry }
+import ./profile { Setting }
 import ./roaster { Celsius, Setup }
 import ./tray { Section }
 import ./world { World }
@@ -15,7 +16,7 @@ import ./world { World }
 // kept.
 live saved = storage.slot("setup", Setup.of(:fountain))
 
-pub var setup = @saved.value
+pub var setup = @saved.value.resumed()
 pub var world = World.new(1)
 pub var batch_number: u32 = 1
 pub var judged: Cupping? = none
@@ -48,13 +49,21 @@ tested claim if @judged is some(cup) {
 tested claim @sections.sum(section => section.beans.size) == @report.census.tray
 
 pub live is_roasting = @report.phase is :loading | :roasting
+pub live setting = @setup.setting_at(@report.seconds)
+
+// The clock and the sliders that show are those that the roaster goes by.
+tested claim @report.seconds == @world.roaster.seconds()
+  and @setting == @world.roaster.setting(@setup)
 
 pub fn step() {
   @world.step(@setup)
-  if @world.steps % steps_between_reports == 0 { publish() }
+  is_due = @world.steps % steps_between_reports == 0
+  if is_due or @world.roaster.seconds() != @report.seconds { publish() }
 
   // A bad chamber may never reach its goal, and a tour shouldn't wait for it.
-  if @touring is not none and @report.seconds >= longest_toured_seconds { @world.drop_batch() }
+  if is_due and @touring is not none and @report.seconds >= longest_toured_seconds {
+    @world.drop_batch()
+  }
 }
 
 fn publish() {
@@ -81,8 +90,15 @@ pub fn set_chamber(take built: Chamber) {
   @touring = none
 }
 
-pub fn set_blower(blower: Percent) { adjust((edit it) => it.blower = blower) }
-pub fn set_heat(celsius: Celsius) { adjust((edit it) => it.celsius = celsius) }
+pub fn set_blower(blower: Percent) { set_by_hand(Setting { ..@setting, blower }) }
+pub fn set_heat(celsius: Celsius) { set_by_hand(Setting { ..@setting, celsius }) }
+fn set_by_hand(moved: Setting) { adjust((edit it) => it.set_by_hand(moved)) }
+
+pub fn switch_profile(is_on: Bool) {
+  second = @report.seconds
+  adjust((edit it) => it.switch_profile(is_on, second))
+}
+
 pub fn set_goal(goal: Grade?) { adjust((edit it) => it.goal = goal) }
 pub fn toggle_pause() { @is_paused = not @is_paused }
 pub fn toggle_fast() { @is_fast = not @is_fast }
@@ -102,7 +118,9 @@ pub fn new_batch() {
   // A roast isn't thrown away before it has a score.
   claim if old @judged is none { identical(@world, old @world) }
 
-  if @judged is not none { load_batch() }
+  if @judged is none { return }
+  if @setup.steering == :taken_over { @setup = @setup.resumed() }
+  load_batch()
 }
 
 fn load_batch() {
@@ -114,7 +132,7 @@ fn load_batch() {
 }
 
 pub fn start_from(design: Design) {
-  @setup = Setup { ..Setup.of(design), goal: @setup.goal }
+  @setup = Setup { ..Setup.of(design), goal: @setup.goal, profile: @setup.profile }
   load_batch()
 }
 

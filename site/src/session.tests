@@ -1,5 +1,8 @@
-import test_tabs { BrowserTab, becomes_true, css, wait }
-import ./looking { drag, open_roaster, open_with_setup }
+import json
+import test_tabs { BrowserTab, becomes_true, css, open_blank_tab, open_tab, role, wait }
+import ./looking { drag, open_roaster, open_with_setup, sliders, wait_for_clock }
+import ./profile { profile_of }
+import ./roaster { twins_by_slow_start }
 
 with test_tabs
 
@@ -50,4 +53,108 @@ test "a lid is pointed out for as long as it's on, even in a pause" {
   tab.click("Pause")
   tab.click("Undo")
   expect not tab.is_visible(warning)
+}
+
+test "the profile moves both sliders on the second, at any pace and through a pause" {
+  set_time_limit(8m)
+  tab = open_with_setup(twins_by_slow_start(none))
+  expect sliders(tab) == ["60%", "180 °C"]
+  for (time, blower, heat, frame_rate) in [
+    ("0:01", "59%", "180 °C", 60),
+    ("0:30", "59%", "180 °C", 7),
+    ("0:31", "58%", "180 °C", 50),
+    ("1:07", "56%", "200 °C", 11),
+    ("1:19", "54%", "235 °C", 11),
+    ("1:20", "54%", "240 °C", 24),
+    ("1:25", "54%", "240 °C", 11),
+  ] {
+    tab.set_frame_rate(frame_rate)
+    tab.click("Fast forward")
+    wait_for_clock(tab, time)
+    tab.click("Pause")
+    wait(2s)
+    expect tab.texts(role(:timer)) == [time] and sliders(tab) == [blower, heat]
+    expect "{tab.value("Blower")}%" == blower and "{tab.value("Heat")} °C" == heat
+    tab.click("Pause")
+  }
+}
+
+// From 60% and 180 °C, the blower falls by 1 and the heat rises by 5 in each second.
+fn ramp() -> Setup {
+  Setup { ..twins_by_slow_start(none), profile: profile_of([(0, 60, 180), (20, 40, 280)]) }
+}
+
+test "moving either slider takes over both, until the profile is resumed or a new batch comes" {
+  set_time_limit(4m)
+  tab = open_with_setup(ramp())
+  wait_for_clock(tab, "0:02")
+  expect not tab.is_visible("Resume profile")
+  tab.type("Heat", "170")
+  wait_for_clock(tab, "0:04")
+  expect sliders(tab) == ["58%", "170 °C"] and tab.is_checked("Use profile")
+
+  tab.click("Resume profile")
+  expect sliders(tab) == ["56%", "200 °C"] and not tab.is_visible("Resume profile")
+  tab.type("Blower", "30")
+  wait_for_clock(tab, "0:05")
+  expect sliders(tab) == ["30%", "200 °C"]
+
+  tab.click("Drop the batch")
+  expect becomes_true(10s, () => tab.is_visible("New batch"))
+  tab.click("New batch")
+  expect sliders(tab) == ["60%", "180 °C"]
+
+  tab.type("Blower", "30")
+  tab.reload()
+  expect sliders(tab) == ["60%", "180 °C"] and tab.is_checked("Use profile")
+}
+
+test "switching the profile off leaves the sliders, and a ready-made chamber switches it off" {
+  set_time_limit(4m)
+  tab = open_with_setup(ramp())
+  wait_for_clock(tab, "0:02")
+  tab.click("Use profile")
+  wait_for_clock(tab, "0:04")
+  expect sliders(tab) == ["58%", "190 °C"] and not tab.is_visible("Resume profile")
+
+  tab.click("Use profile")
+  expect sliders(tab) == ["56%", "200 °C"]
+  tab.click("Bucket")
+  expect sliders(tab) == ["70%", "280 °C"] and not tab.is_checked("Use profile")
+  tab.click("Use profile")
+  expect sliders(tab) == ["60%", "180 °C"]
+}
+
+test "a running profile doesn't replace the setup that was changed in another tab" {
+  set_time_limit(4m)
+  tab = open_with_setup(ramp())
+  other = json.encode(Setup.of(:wave))
+  tab.store(:local, "setup", other)
+  wait_for_clock(tab, "0:02")
+  tab.click("Drop the batch")
+  expect becomes_true(10s, () => tab.is_visible("New batch"))
+  tab.click("New batch")
+  expect tab.stored(:local, "setup") == other
+}
+
+test "a setup that was kept before there were profiles opens with the profile off" {
+  tab = open_blank_tab()
+  chamber = json.encode(Design.twins.chamber())
+  tab.store(
+    :local,
+    "setup",
+    "\{\"chamber\":{chamber},\"blower\":41,\"celsius\":305,\"goal\":\"dark\"}",
+  )
+  tab.visit("/")
+  expect sliders(tab) == ["41%", "305 °C"] and not tab.is_checked("Use profile")
+  tab.click("Use profile")
+  expect sliders(tab) == ["80%", "270 °C"]
+}
+
+test "using the profile ends the tour" {
+  tab = open_tab("/")
+  expect tab.stored(:local, "setup") is none
+  tab.click("Use profile")
+  tab.reload()
+  expect tab.is_checked("Use profile")
 }

@@ -61,7 +61,7 @@ fn draw_chamber(edit pass: g.RenderPass, world: World, setup: Setup, look: Look)
     (pixel, _) => chamber.wall_color(walls, pixel.position_2d(), solidity, look),
   )
 
-  fire = world.roaster.fan * F64(setup.celsius) / F64(roaster.hottest)
+  fire = world.roaster.fan * F64(world.roaster.setting(setup).celsius) / F64(roaster.hottest)
   var nozzles = List<Nozzle>()
   for k, is_sealed in sealing.sealed_jets(setup.chamber) {
     jet = setup.chamber.jets[k]

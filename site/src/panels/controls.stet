@@ -1,6 +1,7 @@
 // The roaster's knobs and buttons.
 import icons { Icon }
 import ../grade { Grade }
+import ../profile
 import ../roaster
 import ../session
 import ../sound
@@ -11,26 +12,26 @@ pub view Controls() {
   <section aria-label="Roaster">
     <label class="slider">
       <span>"Blower"</span>
-      <output>"{session.setup.blower}%"</output>
+      <output>"{session.setting.blower}%"</output>
       <input
         type="range"
         aria-label="Blower"
         min="0"
         max="100"
-        value={session.setup.blower}
+        value={session.setting.blower}
         on.input={session.set_blower(value)}
       />
     </label>
     <label class="slider">
       <span>"Heat"</span>
-      <output>"{session.setup.celsius} °C"</output>
+      <output>"{session.setting.celsius} °C"</output>
       <input
         type="range"
         aria-label="Heat"
         min={roaster.coolest}
         max={roaster.hottest}
-        step="5"
-        value={session.setup.celsius}
+        step={profile.heat_step}
+        value={session.setting.celsius}
         on.input={session.set_heat(value)}
       />
     </label>
@@ -48,7 +49,34 @@ pub view Controls() {
       </div>
     </div>
     <Buttons/>
+    <ProfileSwitch/>
   </section>
+}
+
+view ProfileSwitch() {
+  <div class="steering">
+    <label>
+      <input
+        type="checkbox"
+        role="switch"
+        id="use-profile"
+        checked={session.setup.steering != :off}
+        on.change={session.switch_profile(checked)}
+      />
+      "Use profile"
+    </label>
+    if session.setup.steering == :taken_over {
+      <button
+        class="small"
+        on.click={
+          session.switch_profile(true)
+          Window.focus("use-profile")
+        }
+      >
+        "Resume profile"
+      </button>
+    }
+  </div>
 }
 
 // It stays one element as its job changes, so that it keeps the focus.
