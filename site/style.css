@@ -58,6 +58,16 @@ header p { margin: 4px 0 0; color: var(--muted-foreground); }
 .jet { display: grid; grid-template-columns: 1fr 1fr; gap: 6px 14px; }
 button.icon[aria-pressed=true] { background: #4a2f18; color: #ffb661; }
 
+.points { margin: 0; padding: 0; list-style: none; outline: none; }
+.points li { display: flex; gap: 4px; margin: 0; }
+.point { display: grid; flex: 1; grid-template-columns: repeat(3, 1fr); text-align: right; font-variant-numeric: tabular-nums; }
+.point :first-child { text-align: left; }
+.point[aria-pressed=true] { background: #4a2f18; color: #ffb661; }
+.dials { display: grid; grid-template-columns: auto minmax(0, 1fr) 4.4em auto; align-items: center; gap: 6px; }
+.dials input, .adder input { width: 100%; min-width: 0; text-align: right; font-variant-numeric: tabular-nums; }
+.adder, .adder label { display: flex; justify-content: space-between; align-items: center; gap: 8px; white-space: nowrap; }
+.adder input { width: 4.4em; }
+
 .panel.right { grid-area: right; }
 .panel.right section:first-child { margin-top: 0; padding-top: 26px; border-top: 0; }
 .heading { display: flex; justify-content: space-between; align-items: center; }

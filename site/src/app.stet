@@ -1,8 +1,10 @@
 // The page: the roaster in the middle, with its controls beside it.
 import widgets/shortcuts { Command }
+import widgets/toasts
 import widgets/tooltips
 import ./bench
 import ./panels/controls { Controls }
+import ./panels/planner { Planner }
 import ./panels/readout { Readout }
 import ./panels/workshop { Workshop }
 import ./session
@@ -43,10 +45,12 @@ view Page() {
     <div class="panel left">
       <Controls/>
       <Workshop/>
+      <Planner/>
     </div>
     <div class="panel right">
       <Readout/>
     </div>
     <tooltips.Tooltips/>
+    <toasts.ToastList/>
   </main>
 }

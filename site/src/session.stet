@@ -7,7 +7,7 @@ import ./cupping { Cupping }
 import ./designs { Design }
 import ./grade { Grade }
 import ./journal { Entry }
-import ./profile { Setting }
+import ./profile { Profile, Setting }
 import ./roaster { Celsius, Setup }
 import ./tray { Section }
 import ./world { World }
@@ -99,6 +99,7 @@ pub fn switch_profile(is_on: Bool) {
   adjust((edit it) => it.switch_profile(is_on, second))
 }
 
+pub fn set_profile(edited: Profile) { adjust((edit it) => it.profile = edited) }
 pub fn set_goal(goal: Grade?) { adjust((edit it) => it.goal = goal) }
 pub fn toggle_pause() { @is_paused = not @is_paused }
 pub fn toggle_fast() { @is_fast = not @is_fast }
