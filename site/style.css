@@ -90,6 +90,17 @@ figure text { font-size: 9.5px; fill: #ab9c8d; }
 figure polyline { fill: none; stroke-width: 2; stroke-linejoin: round; }
 figure .band { fill: #e8873a55; }
 figure .middle { stroke: #ffb661; }
+.curve text { font-size: 11px; }
+.axis line { stroke: #33291f; stroke-dasharray: none; }
+.crack line { stroke: #f6e3c8; stroke-dasharray: none; }
+.crack text { fill: #f6e3c8; }
+.strip.heat { color: #ff8a70; }
+.strip.blower { color: #8fd6a8; }
+.strip .title { fill: currentColor; }
+.strip polyline { stroke: currentColor; }
+.strip .coming { stroke-width: 1.3; stroke-dasharray: 4 3; }
+.strip .faint { opacity: 0.45; }
+.key { margin: 6px 0 0; font-size: 12px; color: var(--muted-foreground); }
 polyline.followed { stroke: #89edff; stroke-width: 1.5; }
 p.followed { margin: 6px 0 0; font-size: 12.5px; font-variant-numeric: tabular-nums; color: #89edff; }
 figure .linen { background: #e6dcc8; }

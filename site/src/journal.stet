@@ -1,12 +1,16 @@
-// What has happened to each bean so far, for the chart and the advice.
+// What has happened to each bean so far, and how the roaster was set, for the chart and the advice.
 import ./batch { Batch, BeanId }
 import ./bean
 import ./motion
-import ./roaster { Roaster, steps_a_second }
+import ./profile { Setting }
+import ./roaster { Roaster, Setup, steps_a_second }
 
 // Each bean's temperature in degrees, or none if it wasn't in the chamber, and the range that holds
 // nine in ten of them.
 pub data Entry { second: Int, beans: List<Int?>, low: Int, middle: Int, high: Int }
+
+// A setting, and the second of the clock in which it begins. It lasts until the next one's.
+pub data Spell { second: Int, setting: Setting }
 
 // A roast can be left on for ever, so a full journal forgets every other entry.
 const most_entries = 200
@@ -19,6 +23,7 @@ const memory_steps = 10 * steps_a_second
 // `lowest` is the furthest down that each bean has been since its last climb.
 pub type Journal {
   pub readonly entries: List<Entry> = [],
+  pub readonly spells: List<Spell> = [],
   last_climbs: List<Int?> = List.filled(batch.size, none),
   lowest: List<Int> = List.filled(batch.size, 0),
   seconds_apart: Int = 1,
@@ -27,8 +32,16 @@ pub type Journal {
 pub fn Journal.new() -> Journal { Journal {} }
 
 // This is called before each step.
-pub fn Journal.record(edit self, roaster: Roaster) {
+pub fn Journal.record(edit self, roaster: Roaster, setup: Setup) {
+  // Every setting that a step of the roast uses is noted, however briefly it lasts.
+  claim if roaster.phase == :roasting { @spells.last()?.setting == roaster.setting(setup) }
+
   if roaster.phase != :roasting { return }
+  setting = roaster.setting(setup)
+  if @spells.last()?.setting != setting {
+    @spells.push(Spell { second: roaster.seconds(), setting })
+  }
+
   now = roaster.roasting_steps
   for id, place in roaster.batch.places {
     if place is :chamber(body) { @track(id, body.y, now) }

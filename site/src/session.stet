@@ -6,7 +6,7 @@ import ./chamber { Chamber, Percent, Point }
 import ./cupping { Cupping }
 import ./designs { Design }
 import ./grade { Grade }
-import ./journal { Entry }
+import ./journal { Entry, Spell }
 import ./profile { Profile, Setting }
 import ./roaster { Celsius, Setup }
 import ./tray { Section }
@@ -33,6 +33,7 @@ pub data Followed { id: BeanId, bean: Bean }
 // The panels show these, which change a few times a second, and not the world itself.
 pub var report = @world.report()
 pub var entries = List<Entry>()
+pub var spells = List<Spell>()
 pub var sections = List<Section>()
 pub var followed: Followed? = none
 const steps_between_reports = 15
@@ -69,6 +70,7 @@ pub fn step() {
 fn publish() {
   @report = @world.report()
   @entries = @world.journal.entries
+  @spells = @world.journal.spells
   @sections = tray.sections(@world.roaster.batch)
   @followed = @world.followed.map(id => Followed { id, bean: @world.roaster.batch.beans[id] })
   if @report.phase == :done and @judged is none { judge() }

@@ -36,7 +36,7 @@ pub fn World.step(edit self, setup: Setup) {
   claim Int(@roaster.phase) >= Int(old @roaster.phase)
   claim if setup.goal is none and @roaster.phase == :dropping { old @roaster.phase == :dropping }
 
-  @journal.record(@roaster)
+  @journal.record(@roaster, setup)
   @roaster.step(setup)
   figures.follow(edit @figures, @roaster.batch)
   @puffs.step(@roaster.batch, @figures, @roaster.air)

@@ -3,7 +3,7 @@ import ../looking { sliders }
 
 with test_tabs
 
-pub fn points(tab: BrowserTab) -> List<Text> { tab.texts(css(".point")) }
+pub fn listed_points(tab: BrowserTab) -> List<Text> { tab.texts(css(".point")) }
 
 fn enter(tab: BrowserTab, field: Str, text: Str) {
   tab.type(field, text)
@@ -24,12 +24,12 @@ pub const slow_start_points: List<Text> = ["0:00 60% 180 °C", "1:00 58% 180 °C
 
 test "a profile can be typed in, which ends the tour and outlasts a reload" {
   tab = open_tab("/")
-  expect points(tab) == ["0:00 80% 270 °C"]
+  expect listed_points(tab) == ["0:00 80% 270 °C"]
   enter_slow_start(tab)
-  expect points(tab) == slow_start_points and sliders(tab) == ["80%", "270 °C"]
+  expect listed_points(tab) == slow_start_points and sliders(tab) == ["80%", "270 °C"]
 
   tab.reload()
-  expect points(tab) == slow_start_points and not tab.is_checked("Use profile")
+  expect listed_points(tab) == slow_start_points and not tab.is_checked("Use profile")
   tab.click("Use profile")
   expect sliders(tab) == ["60%", "180 °C"]
 
@@ -48,7 +48,7 @@ test "points can be added, changed and removed with no typing" {
   tab.type("Blower of the point, to slide", "33")
   tab.type("Heat of the point, to slide", "345")
   tab.click("Remove the point at 10:00")
-  expect points(tab) == ["0:00 80% 270 °C", "0:45 33% 345 °C", "9:30 80% 270 °C"]
+  expect listed_points(tab) == ["0:00 80% 270 °C", "0:45 33% 345 °C", "9:30 80% 270 °C"]
 }
 
 test "a new point starts on the line, and stays chosen when it's retimed past another" {
@@ -56,7 +56,7 @@ test "a new point starts on the line, and stays chosen when it's retimed past an
   enter_slow_start(tab)
   enter(tab, "New point at", "1:07")
   enter(tab, "Time of the point", "0:10")
-  expect points(tab)[1] == "0:10 56% 200 °C"
+  expect listed_points(tab)[1] == "0:10 56% 200 °C"
   expect tab.texts(css(".point[aria-pressed=true]")) == ["0:10 56% 200 °C"]
 }
 
@@ -90,13 +90,13 @@ test "an edit that breaks a limit is refused with its reason, and changes nothin
   tab.click(css(".points li:first-child .point"))
   enter(tab, "Time of the point", "0:05")
   expect_refusal(tab, "There always has to be a point at 0:00.")
-  expect points(tab) == slow_start_points
+  expect listed_points(tab) == slow_start_points
 
   for _ in 0..5 { tab.click("Add point") }
-  eight = points(tab)
+  eight = listed_points(tab)
   tab.click("Add point")
   expect_refusal(tab, "A profile can't have more than eight points.")
-  expect eight.size == 8 and points(tab) == eight
+  expect eight.size == 8 and listed_points(tab) == eight
 }
 
 test "an edit that's refused doesn't end the tour" {
