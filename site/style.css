@@ -19,7 +19,7 @@ main {
   background: none;
 }
 
-header { grid-area: title; padding: 22px 20px 0; }
+header { grid-area: title; padding: 22px 20px 8px; }
 h1 { margin: 0; font-size: 26px; font-weight: 400; color: #f6e3c8; }
 h2 { margin: 0; font-size: 18px; font-weight: 400; color: #f6e3c8; }
 header p { margin: 4px 0 0; color: var(--muted-foreground); }
@@ -41,6 +41,7 @@ header p { margin: 4px 0 0; color: var(--muted-foreground); }
 .panel { padding: 0 20px 20px; overflow-y: auto; }
 .panel.left { grid-area: left; }
 .panel section { display: grid; gap: 12px; margin-top: 16px; padding-top: 16px; border-top: 1px solid #33291f; }
+.panel.left section:first-child { margin-top: 8px; }
 
 .slider { display: grid; grid-template-columns: 1fr auto; gap: 4px; }
 .slider input { grid-column: 1 / -1; width: 100%; }
@@ -63,7 +64,8 @@ button.icon[aria-pressed=true] { background: #4a2f18; color: #ffb661; }
 .point { display: grid; flex: 1; grid-template-columns: repeat(3, 1fr); text-align: right; font-variant-numeric: tabular-nums; }
 .point :first-child { text-align: left; }
 .point[aria-pressed=true] { background: #4a2f18; color: #ffb661; }
-.dials { display: grid; grid-template-columns: auto minmax(0, 1fr) 4.4em auto; align-items: center; gap: 6px; }
+.dials { display: grid; grid-template-columns: 1fr 4.4em auto; align-items: center; gap: 2px 6px; }
+.dials [type=range] { grid-column: 1 / -1; margin-bottom: 4px; }
 .dials input, .adder input { width: 100%; min-width: 0; text-align: right; font-variant-numeric: tabular-nums; }
 .adder, .adder label { display: flex; justify-content: space-between; align-items: center; gap: 8px; white-space: nowrap; }
 .adder input { width: 4.4em; }

@@ -53,6 +53,7 @@ fn remove(k: Int) {
 pub view Planner() {
   <section aria-label="Profile">
     <h2>"Profile"</h2>
+    <Adder/>
     <ol class="points" tabindex="-1">
       for k, point in @plan.points key point.second {
         time = timing.text(point.second)
@@ -75,7 +76,6 @@ pub view Planner() {
       }
     </ol>
     <Chosen/>
-    <Adder/>
   </section>
 }
 
@@ -129,6 +129,8 @@ view Dial(
   on.set: Text,
 ) {
   <span>{title}</span>
+  <input aria-label="{title} of the point" value={text} on.change={on.set(value)}/>
+  <span>{unit}</span>
   <input
     type="range"
     aria-label="{title} of the point, to slide"
@@ -140,8 +142,6 @@ view Dial(
     value={at}
     on.input={on.set("{value}")}
   />
-  <input aria-label="{title} of the point" value={text} on.change={on.set(value)}/>
-  <span>{unit}</span>
 }
 
 view Adder() {
