@@ -38,7 +38,7 @@ header p { margin: 4px 0 0; color: var(--muted-foreground); }
 .handle.chosen circle { fill: #46c6e6; }
 .stage .alert { position: absolute; inset: 40% 10% auto; }
 
-.panel { padding: 0 20px 20px; overflow-y: auto; }
+.panel { position: relative; padding: 0 20px 20px; overflow-y: auto; }
 .panel.left { grid-area: left; }
 .panel section { display: grid; gap: 12px; margin-top: 16px; padding-top: 16px; border-top: 1px solid #33291f; }
 .panel.left section:first-child { margin-top: 8px; }
@@ -68,6 +68,7 @@ button.icon[aria-pressed=true] { background: #4a2f18; color: #ffb661; }
 .dials [type=range] { grid-column: 1 / -1; margin-bottom: 4px; }
 .dials input, .adder input { width: 100%; min-width: 0; text-align: right; font-variant-numeric: tabular-nums; }
 .adder, .adder label { display: flex; justify-content: space-between; align-items: center; gap: 8px; white-space: nowrap; }
+.adder > * { align-self: center; margin: 0; }
 .adder input { width: 4.4em; }
 
 .panel.right { grid-area: right; }
@@ -110,6 +111,17 @@ figure .linen { background: #e6dcc8; }
 .linen text { fill: #5c4d3e; }
 .linen .goal { fill: #9c3406; font-weight: 700; }
 
+/* Each of the table's rows is a small card, with its figures three abreast. */
+.log tbody tr { display: grid; grid-template-columns: repeat(3, 1fr); gap: 6px; padding: 12px 0; font-variant-numeric: tabular-nums; }
+.log tr::before, .log tr::after { content: none; }
+.log td { display: block; order: 0; align-self: start; grid-area: auto; width: auto; margin: 0; padding: 0; white-space: normal; }
+.log td::before { display: block; position: static; float: none; width: auto; margin: 0; font-size: 12px; }
+.log td:nth-child(-n+3) { font-size: 17px; font-weight: 400; color: #f6e3c8; }
+.log td:first-child:not([colspan])::before { content: "Batch"; color: var(--muted-foreground); }
+.log td[colspan], .log td:nth-child(4) { grid-column: 1 / -1; font-size: inherit; }
+.log td:nth-child(4)::before { content: none; }
+.log em { display: block; font-size: 12.5px; color: #ffb661; }
+
 @media (max-width: 980px) {
   main { grid-template: "title title" auto "stage stage" auto "left right" auto / 1fr 1fr; height: auto; max-width: none; }
   header { padding: 12px 20px 4px; }
@@ -117,7 +129,7 @@ figure .linen { background: #e6dcc8; }
 }
 
 @media (max-width: 620px) {
-  main { grid-template: "title" "stage" "advice" "left" "heading" "figures" "charts" / minmax(0, 1fr); }
+  main { grid-template: "title" "stage" "advice" "left" "heading" "figures" "charts" "log" / minmax(0, 1fr); }
 
   /* The advice leaves its panel, and the machine leaves room for it and for the two sliders. */
   .panel.right, .panel.right section:first-child { display: contents; }
@@ -127,5 +139,6 @@ figure .linen { background: #e6dcc8; }
   .panel.left section:first-child { gap: 8px; margin-top: 0; padding-top: 8px; border-top: 0; }
   .panel.right .heading { grid-area: heading; margin: 26px 20px 12px; }
   .figures { grid-area: figures; margin: 0 20px; }
-  .panel.right section:last-child { grid-area: charts; margin: 16px 20px 20px; }
+  .panel.right [aria-label=Charts] { grid-area: charts; margin: 16px 20px 0; }
+  .panel.right .log { grid-area: log; margin: 16px 20px 20px; }
 }

@@ -4,6 +4,7 @@ import widgets/toasts
 import widgets/tooltips
 import ./bench
 import ./panels/controls { Controls }
+import ./panels/ledger { Ledger }
 import ./panels/planner { Planner }
 import ./panels/readout { Readout }
 import ./panels/workshop { Workshop }
@@ -49,6 +50,7 @@ view Page() {
     </div>
     <div class="panel right">
       <Readout/>
+      <Ledger/>
     </div>
     <tooltips.Tooltips/>
     <toasts.ToastList/>

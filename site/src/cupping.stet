@@ -1,5 +1,6 @@
 // Judging a batch by the colors of its beans, by how many were scorched, and by whether it reached
 // first crack.
+import json { Json }
 import ./batch { Batch }
 import ./bean { Color }
 import ./grade { Grade }
@@ -12,6 +13,7 @@ const tolerance = 450_000
 const most_stragglers = 24
 
 pub data Cupping { score: Int, grade: Grade, verdict: Verdict }
+pub Cupping is Json
 
 pub table Verdict | words: Str {
   superb          | "Sweet and even. You could sell this."
@@ -24,6 +26,8 @@ pub table Verdict | words: Str {
   too_light       | "Lighter than you were aiming for."
   too_dark        | "Darker than you were aiming for."
 }
+
+pub Verdict is Json
 
 pub fn Cupping.of_roast(machine: Roaster, goal: Grade?) -> Cupping {
   claim overlooks_no_harm(result.verdict, machine.batch)

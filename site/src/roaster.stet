@@ -94,6 +94,7 @@ const early_cracks = 120
 
 // The clock, and the temperature of the chamber's middle bean, as the batch was dropped.
 pub data Drop { second: Int, celsius: Int }
+pub Drop is Json
 
 // `fan` follows the blower's setting, and takes a moment to get there. `first_crack` is the clock's
 // second when that came. A batch that's all spilled or blown out has no `drop`.

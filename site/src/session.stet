@@ -7,7 +7,9 @@ import ./cupping { Cupping }
 import ./designs { Design }
 import ./grade { Grade }
 import ./journal { Entry, Spell }
+import ./logbook
 import ./profile { Profile, Setting }
+import ./record { Recipe }
 import ./roaster { Celsius, Setup }
 import ./tray { Section }
 import ./world { World }
@@ -19,6 +21,7 @@ live saved = storage.slot("setup", Setup.of(:fountain))
 pub var setup = @saved.value.resumed()
 pub var world = World.new(1)
 pub var batch_number: u32 = 1
+var recipe = Recipe { setup: @setup }
 pub var judged: Cupping? = none
 pub var best_score = 0
 pub var is_paused = false
@@ -48,6 +51,9 @@ tested claim if @judged is some(cup) {
 }
 
 tested claim @sections.sum(section => section.beans.size) == @report.census.tray
+
+// A roast that isn't said to be changed by hand has just the setup that its entry will give.
+tested claim if @world.roaster.is_shut() and not @recipe.is_changed_by_hand { @recipe.setup == @setup }
 
 pub live is_roasting = @report.phase is :loading | :roasting
 pub live setting = @setup.setting_at(@report.seconds)
@@ -80,16 +86,22 @@ fn judge() {
   result = Cupping.of_roast(@world.roaster, @setup.goal)
   @judged = result
   @best_score = max(@best_score, result.score)
+  if @touring is none { logbook.add(@batch_number, @world, result, @recipe) }
 }
 
 fn adjust(change: fn(edit Setup)) {
   change(edit @setup)
-  @touring = none
+  note_change()
 }
 
 pub fn set_chamber(take built: Chamber) {
   @setup.chamber = built
+  note_change()
+}
+
+fn note_change() {
   @touring = none
+  @recipe.note(@setup, @world.roaster.phase)
 }
 
 pub fn set_blower(blower: Percent) { set_by_hand(Setting { ..@setting, blower }) }
@@ -127,8 +139,9 @@ pub fn new_batch() {
 }
 
 fn load_batch() {
-  @batch_number +%= 1
+  @batch_number = max(@batch_number, logbook.highest_number) +% 1
   @world = World.new(@batch_number)
+  @recipe = Recipe { setup: @setup }
   @judged = none
   publish()
   @is_paused = false
@@ -137,6 +150,13 @@ fn load_batch() {
 pub fn start_from(design: Design) {
   @setup = Setup { ..Setup.of(design), goal: @setup.goal, profile: @setup.profile }
   load_batch()
+}
+
+// The log arrives a moment after the page opens, and the pour starts again if its number is taken.
+task go_on_from_log {
+  run while not logbook.is_loading
+
+  if logbook.highest_number >= @batch_number { load_batch() }
 }
 
 task save {
