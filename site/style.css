@@ -104,6 +104,8 @@ figure .middle { stroke: #ffb661; }
 .strip .coming { stroke-width: 1.3; stroke-dasharray: 4 3; }
 .strip .faint { opacity: 0.45; }
 .key { margin: 6px 0 0; font-size: 12px; color: var(--muted-foreground); }
+polyline.compared { stroke: #b9a2f5; stroke-width: 3.5; opacity: 0.7; }
+.key.compared { color: #b9a2f5; }
 polyline.followed { stroke: #89edff; stroke-width: 1.5; }
 p.followed { margin: 6px 0 0; font-size: 12.5px; font-variant-numeric: tabular-nums; color: #89edff; }
 figure .linen { background: #e6dcc8; }
@@ -118,8 +120,10 @@ figure .linen { background: #e6dcc8; }
 .log td::before { display: block; position: static; float: none; width: auto; margin: 0; font-size: 12px; }
 .log td:nth-child(-n+3) { font-size: 17px; font-weight: 400; color: #f6e3c8; }
 .log td:first-child:not([colspan])::before { content: "Batch"; color: var(--muted-foreground); }
-.log td[colspan], .log td:nth-child(4) { grid-column: 1 / -1; font-size: inherit; }
-.log td:nth-child(4)::before { content: none; }
+.log td:is([colspan], :nth-child(4), :last-child) { grid-column: 1 / -1; font-size: inherit; }
+.log td:is(:nth-child(4), :last-child)::before { content: none; }
+.log button { flex: 1; }
+.log button[aria-pressed=true] { background: #3b3057; color: #d9ccff; }
 .log em { display: block; font-size: 12.5px; color: #ffb661; }
 
 @media (max-width: 980px) {

@@ -17,6 +17,14 @@ pub data Logged { key: Text, record: Record }
 pub live entries = @listings.map(one => Logged { key: one.key, record: @stored.all[one.key] })
 pub live highest_number = @entries.map(entry => entry.record.number).max() else 0
 
+// The comparison ends by itself when its entry goes.
+var compared_key: Text? = none
+pub live compared = @entries.first_where(entry => entry.key == @compared_key)
+
+pub fn toggle_comparison(key: Str) {
+  @compared_key = if @compared_key == key { none } else { key }
+}
+
 pub fn add(number: u32, roast: World, cupping: Cupping, recipe: Recipe) {
   // It's the newest even if the device's clock has been put back.
   stamp = max(Clock.now().ms(), (@listings.first()?.stamp else 0) + 1)

@@ -1,5 +1,6 @@
 import test_tabs { BrowserTab, becomes_true, css, role, wait }
 import ./looking { drag, open_roaster, open_with_setup, wait_for_clock }
+import ./panels/charts { corners_of }
 import ./roaster { Setup }
 
 with test_tabs
@@ -129,4 +130,46 @@ test "two tabs that finish a batch at the same moment each log it, and both entr
     tab.set_gpu_drawing(false)
     expect tab.texts(css(".log tbody td:nth-child(3)")) == grades and tab.is_visible("Batch 2")
   }
+}
+
+fn press_on_entry(tab: BrowserTab, number: Int, button: Str) {
+  tab.click(css("[aria-label='Entry for batch {number}'] button", text: button))
+}
+
+test "one entry at a time is compared, on the present batch's axes, until it's switched off" {
+  set_time_limit(4m)
+  tab = open_with_setup(Setup.of(:fountain))
+  wait_for_clock(tab, "0:04")
+  wait(500ms)
+  drop_and_score(tab)
+  first = corners_of(tab, "polyline.middle")
+  tab.click("New batch")
+  wait_for_clock(tab, "0:02")
+  drop_and_score(tab)
+
+  press_on_entry(tab, 2, "Compare")
+  expect corners_of(tab, "polyline.compared").size == 3
+  press_on_entry(tab, 1, "Compare")
+  expect corners_of(tab, "polyline.compared") == first and first.size == 5
+  expect tab.count(css(".log [aria-pressed=true]")) == 1 and tab.is_visible("Violet: batch 1")
+
+  press_on_entry(tab, 1, "Compare")
+  expect tab.count(css(".compared")) == 0
+}
+
+test "the log keeps the latest twenty, and a comparison ends when its entry goes" {
+  set_time_limit(10m)
+  tab = open_with_setup(Setup.of(:fountain))
+  drop_and_score(tab)
+  press_on_entry(tab, 1, "Compare")
+  for _ in 2..=21 {
+    expect tab.count(css("polyline.compared")) == 1
+    tab.click("New batch")
+    drop_and_score(tab)
+  }
+
+  latest = List.filled_by(20, k => "{21 - k}")
+  expect numbers(tab) == latest and tab.count(css(".compared")) == 0
+  tab.reload()
+  expect numbers(tab) == latest and tab.is_visible("Batch 22")
 }

@@ -2,7 +2,9 @@
 import ../bean
 import ../grade { Grade }
 import ../journal { Entry, Spell }
+import ../logbook
 import ../profile { Profile, Setting }
+import ../record { Reading }
 import ../session { Followed }
 import ../shade
 import ../timing
@@ -30,8 +32,10 @@ live coming = if session.is_roasting and session.setup.steering != :off {
   List<Spell>()
 }
 
+live old_curve = logbook.compared?.record.curve else List<Reading>()
+
 // How many seconds the time axis covers.
-live span = max(max(@now, @coming.last()?.second else 0), shortest_span)
+live span = max(max(@now, shortest_span), max(@coming.last()?.second else 0, @old_curve.last()?.second else 0))
 
 fn spells_from(start: Int, plan: Profile) -> List<Spell> {
   List.filled_by(max(plan.last().second - start, 0) + 1, k => Spell {
@@ -69,6 +73,12 @@ pub view Curve() {
       <Mark label="Scorching" celsius={bean.scorch_temperature / bean.degree}/>
       <Mark label="First crack" celsius={bean.crack_temperature / bean.degree}/>
       if session.report.first_crack is some(second) { <Crack second={second}/> }
+      if not @old_curve.is_empty() {
+        <polyline
+          class="compared"
+          points={@old_curve.map(one => corner(x_at(one.second, @span), y_of(one.celsius))).join(" ")}
+        />
+      }
       <polygon class="band" points={@band.join(" ")}/>
       <polyline class="middle" points={points(@entries, @span, entry => entry.middle).join(" ")}/>
       if session.followed is some(followed) {
@@ -79,6 +89,7 @@ pub view Curve() {
       }
       for knob in Knob.all { <Strip knob={knob}/> }
     </svg>
+    if logbook.compared is some(entry) { <p class="key compared">"Violet: batch {entry.record.number}"</p> }
     if not @coming.is_empty() {
       <p class="key">
         if session.setup.steering == :taken_over {

@@ -53,6 +53,7 @@ const columns: List<Column> = [
   column("drop", "Drop"),
   column("celsius", "Beans at"),
   column("development", "Development"),
+  data_table.column("buttons", "Actions", has_data: false),
 ]
 
 pub view Ledger() {
@@ -68,9 +69,21 @@ pub view Ledger() {
       class="in-pane"
     >
       view cell(line, field) {
-        {@table.cell_text(line, field)}
+        if field == "buttons" { <Buttons line={line}/> } else { {@table.cell_text(line, field)} }
         if field == "verdict" and line.is_changed_by_hand { " " <em>"Changed by hand"</em> }
       }
     </data_table.Table>
   </section>
+}
+
+view Buttons(line: Line) {
+  <div class="buttons" role="group" aria-label="Entry for batch {line.batch}">
+    <button
+      class="small"
+      aria-pressed={logbook.compared?.key == line.id}
+      on.click={logbook.toggle_comparison(line.id)}
+    >
+      "Compare"
+    </button>
+  </div>
 }
