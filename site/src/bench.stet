@@ -3,6 +3,7 @@ import extra/undo
 import ./chamber { Aim, Chamber, Jet, Percent, Point }
 import ./designs { Design }
 import ./gesture { Gesture, Tool }
+import ./roaster { Setup }
 import ./session
 
 pub var tool = Tool.pen
@@ -94,6 +95,11 @@ pub fn redo_change() {
 pub fn start_from(design: Design) {
   change((edit built) => built = design.chamber())
   session.start_from(design)
+}
+
+pub fn roast_again(earlier: Setup) {
+  change((edit built) => built = earlier.chamber)
+  session.roast_again(earlier)
 }
 
 pub fn clear_walls() { change((edit built) => built = Chamber { jets: built.jets }) }

@@ -1,7 +1,10 @@
+import json
 import test_tabs { BrowserTab, becomes_true, css, role, wait }
-import ./looking { drag, open_roaster, open_with_setup, wait_for_clock }
+import ./looking { drag, open_roaster, open_with_setup, sliders, wait_for_clock }
 import ./panels/charts { corners_of }
-import ./roaster { Setup }
+import ./designs { Design }
+import ./panels/planner { listed_points, slow_start_points }
+import ./roaster { Setup, twins_by_slow_start }
 
 with test_tabs
 
@@ -172,4 +175,78 @@ test "the log keeps the latest twenty, and a comparison ends when its entry goes
   expect numbers(tab) == latest and tab.count(css(".compared")) == 0
   tab.reload()
   expect numbers(tab) == latest and tab.is_visible("Batch 22")
+}
+
+fn kept_setup(tab: BrowserTab) -> Setup { json.decode<Setup>(tab.stored(:local, "setup") else "") }
+
+test "Twins by Slow start is logged the same at any pace, and can be compared and roasted again" {
+  set_time_limit(12m)
+  tab = open_with_setup(twins_by_slow_start(:dark))
+  if each(false, true) {
+    for frame_rate in [13, 60, 9, 31, 20] {
+      tab.set_frame_rate(frame_rate)
+      for button in ["Fast forward", "Pause", "Pause"] {
+        tab.click(button)
+        wait(1130ms)
+      }
+    }
+  }
+
+  wait_for_score(tab)
+  expect tab.texts(css(".stage text")) == ["Dark 475", "Burnt 5"]
+  expect newest(tab) == [
+    "1",
+    "90",
+    "Dark",
+    "A good cup, with a few stragglers.",
+    "0",
+    "1:26",
+    "1:44",
+    "212 °C",
+    "17%",
+  ]
+
+  tab.click("Bucket")
+  expect listed_points(tab) == slow_start_points and not tab.is_checked("Use profile")
+  expect sliders(tab) == ["70%", "280 °C"]
+  tab.click("Remove the point at 1:20")
+  tab.click("Light")
+  press_on_entry(tab, 1, "Compare")
+  expect corners_of(tab, "polyline.compared").last()?.0 == 104
+  press_on_entry(tab, 1, "Roast again")
+  expect tab.is_visible("Batch 3") and tab.is_visible("Green beans are pouring in.")
+  expect kept_setup(tab) == twins_by_slow_start(:dark) and sliders(tab) == ["60%", "180 °C"]
+  expect listed_points(tab) == slow_start_points and tab.is_checked("Use profile")
+  expect corners_of(tab, "polyline.compared").map(corner => corner.0) == List.filled_by(105, k => k)
+  expect tab.attribute(css("polyline.compared"), "points")?.ends_with(" 260.0,52.8") == true
+  expect numbers(tab) == ["1"]
+
+  tab.click("Undo")
+  expect kept_setup(tab) == Setup { ..twins_by_slow_start(:dark), chamber: Design.bucket.chamber() }
+}
+
+test "a roast is repeated as it was when its pour ended, whatever came before or after" {
+  set_time_limit(4m)
+  is_taken_over = each(false, true)
+  tab = open_with_setup(twins_by_slow_start(:dark))
+  change(tab, "wall")
+  tab.click("Light")
+  if is_taken_over { tab.type("Heat", "300") }
+  poured = kept_setup(tab)
+
+  wait_for_clock(tab, "0:01")
+  for what in ["Clear the walls", "Blower", "Medium", "Add point", "Use profile"] {
+    change(tab, what)
+  }
+
+  wait_for_score(tab)
+  tab.reload()
+  tab.set_gpu_drawing(false)
+  press_on_entry(tab, 1, "Roast again")
+  expect kept_setup(tab) == poured and tab.is_visible("Resume profile") == is_taken_over
+  expect sliders(tab) == ["60%", if is_taken_over { "300 °C" } else { "180 °C" }]
+
+  wait_for_clock(tab, "0:01")
+  drop_and_score(tab)
+  expect numbers(tab) == ["3", "1"] and not is_changed_by_hand(tab)
 }

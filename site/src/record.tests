@@ -1,5 +1,4 @@
 import ./cupping
-import ./designs
 
 test development {
   86, 104  => 17

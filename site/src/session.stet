@@ -53,7 +53,9 @@ tested claim if @judged is some(cup) {
 tested claim @sections.sum(section => section.beans.size) == @report.census.tray
 
 // A roast that isn't said to be changed by hand has just the setup that its entry will give.
-tested claim if @world.roaster.is_shut() and not @recipe.is_changed_by_hand { @recipe.setup == @setup }
+tested claim if @world.roaster.is_shut() and not @recipe.is_changed_by_hand {
+  @recipe.setup == @setup
+}
 
 pub live is_roasting = @report.phase is :loading | :roasting
 pub live setting = @setup.setting_at(@report.seconds)
@@ -149,6 +151,14 @@ fn load_batch() {
 
 pub fn start_from(design: Design) {
   @setup = Setup { ..Setup.of(design), goal: @setup.goal, profile: @setup.profile }
+  load_batch()
+}
+
+// If that roast had been taken over by the end of its pour, so is this one, or its sliders would be
+// lost.
+pub fn roast_again(earlier: Setup) {
+  @setup = earlier
+  @touring = none
   load_batch()
 }
 

@@ -35,7 +35,10 @@ live coming = if session.is_roasting and session.setup.steering != :off {
 live old_curve = logbook.compared?.record.curve else List<Reading>()
 
 // How many seconds the time axis covers.
-live span = max(max(@now, shortest_span), max(@coming.last()?.second else 0, @old_curve.last()?.second else 0))
+live span = max(
+  max(@now, shortest_span),
+  max(@coming.last()?.second else 0, @old_curve.last()?.second else 0),
+)
 
 fn spells_from(start: Int, plan: Profile) -> List<Spell> {
   List.filled_by(max(plan.last().second - start, 0) + 1, k => Spell {
@@ -76,7 +79,9 @@ pub view Curve() {
       if not @old_curve.is_empty() {
         <polyline
           class="compared"
-          points={@old_curve.map(one => corner(x_at(one.second, @span), y_of(one.celsius))).join(" ")}
+          points={@old_curve
+            .map(one => corner(x_at(one.second, @span), y_of(one.celsius)))
+            .join(" ")}
         />
       }
       <polygon class="band" points={@band.join(" ")}/>
@@ -89,7 +94,9 @@ pub view Curve() {
       }
       for knob in Knob.all { <Strip knob={knob}/> }
     </svg>
-    if logbook.compared is some(entry) { <p class="key compared">"Violet: batch {entry.record.number}"</p> }
+    if logbook.compared is some(entry) {
+      <p class="key compared">"Violet: batch {entry.record.number}"</p>
+    }
     if not @coming.is_empty() {
       <p class="key">
         if session.setup.steering == :taken_over {

@@ -74,6 +74,7 @@ test "the chart shows what was really used, the profile still to come, and first
   expect tab.texts(css(".figures > :nth-last-child(2) dd")) == [crack]
   expect read_strip(tab, ".heat", ".used").0[..3] == [(0, 180), (20, 170), (67, 200)]
   expect tab.count(css(".coming")) == 0
+  expect becomes_true(10s, () => tab.is_visible("Changed by hand"))
 }
 
 test "the time axis reaches the end of the longest profile, but only while that's switched on" {

@@ -1,6 +1,7 @@
 // The log of batches.
-import extra/data_table { Column }
 import fields
+import extra/data_table { Column }
+import ../bench
 import ../logbook { Logged }
 import ../record
 import ../timing { dash }
@@ -76,6 +77,11 @@ pub view Ledger() {
   </section>
 }
 
+fn roast_again(key: Str) {
+  entry = logbook.entries.first_where(it => it.key == key) else return
+  bench.roast_again(entry.record.recipe.setup)
+}
+
 view Buttons(line: Line) {
   <div class="buttons" role="group" aria-label="Entry for batch {line.batch}">
     <button
@@ -85,5 +91,6 @@ view Buttons(line: Line) {
     >
       "Compare"
     </button>
+    <button class="small" on.click={roast_again(line.id)}>"Roast again"</button>
   </div>
 }
