@@ -27,7 +27,7 @@ header p { margin: 4px 0 0; color: var(--muted-foreground); }
 .stage { grid-area: stage; position: relative; }
 .stage canvas, .stage svg { position: absolute; inset: 0; width: 100%; height: 100%; }
 .stage canvas { touch-action: none; cursor: crosshair; outline: none; }
-.stage svg { pointer-events: none; fill: #f6e3c8; font-size: 1.35px; }
+.stage svg { overflow: visible; pointer-events: none; fill: #f6e3c8; }
 .brush { fill: #fff2; stroke: #fffc; stroke-width: 0.12; }
 .cross { stroke: white; stroke-width: 0.2; filter: drop-shadow(0 0 0.25px black); }
 .cross.down { stroke: #46c6e6; stroke-width: 0.4; }
@@ -114,10 +114,10 @@ figure .linen { background: #e6dcc8; }
 .linen .goal { fill: #9c3406; font-weight: 700; }
 
 /* Each of the table's rows is a small card, with its figures three abreast. */
-.log tbody tr { display: grid; grid-template-columns: repeat(3, 1fr); gap: 6px; padding: 12px 0; font-variant-numeric: tabular-nums; }
+.log tbody tr { display: grid; grid-template-columns: repeat(3, 1fr); gap: 6px; padding: 12px 0; background: none; --row-background: transparent; font-variant-numeric: tabular-nums; }
 .log tr::before, .log tr::after { content: none; }
-.log td { display: block; order: 0; align-self: start; grid-area: auto; width: auto; margin: 0; padding: 0; white-space: normal; }
-.log td::before { display: block; position: static; float: none; width: auto; margin: 0; font-size: 12px; }
+.log td { display: block; order: 0; align-self: start; grid-area: auto; width: auto; margin: 0; padding: 0; line-height: 1.4; white-space: normal; }
+.log td::before { display: block; position: static; float: none; width: auto; margin: 0; padding: 0; font-size: 12px; line-height: 1.5; }
 .log td:nth-child(-n+3) { font-size: 17px; font-weight: 400; color: #f6e3c8; }
 .log td:first-child:not([colspan])::before { content: "Batch"; color: var(--muted-foreground); }
 .log td:is([colspan], :nth-child(4), :last-child) { grid-column: 1 / -1; font-size: inherit; }

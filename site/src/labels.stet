@@ -1,22 +1,43 @@
 // The labels under the tray. Places are in thousandths of a cell from the tray's middle.
 import ./grade { Grade }
+import ./layout
 import ./tray { Section }
 
-// No common font needs more than this for a letter, on average, at the size in style.css.
-const letter_width = 850
+const usual_font_size = 1350.0
+const fewest_pixels = 11.1
 
-// The picture is in view at least this far to each side.
-const edge = 36_500
+// No common font needs more than this share of its size for a letter, on average.
+const letter_percent = 63
 
-pub data Label { grade: Grade, text: Text, middle: Int }
+// Five labels never have more letters than this, counting a space for each.
+const longest_row = 48
+
+// The labels' font size, and how far the stage reaches to each side.
+pub data Fit { font_size: u16, edge: Int }
+
+// The labels shrink with the picture only while they can be read, or if they wouldn't all fit.
+pub fn Fit.of_stage(width: F64, height: F64) -> Fit {
+  shown = F64(layout.camera(F32(width), F32(height)).size.x) * 1000.0
+  readable = fewest_pixels * shown / max(width, 1.0)
+  widest = shown * 100.0 / F64(longest_row * letter_percent)
+  font_size = max(min(readable, widest), usual_font_size).to_int_clamped(0, u16.max_value())
+  Fit { font_size: u16(font_size), edge: (shown / 2.0).to_int_clamped() }
+}
+
+pub data Label { grade: Grade, text: Text, middle: Int, font_size: u16 }
 
 // How far it reaches from its middle, with half a space to spare.
-fn Label.reach(self) -> Int { (@text.size + 1) * letter_width / 2 }
+fn Label.reach(self) -> Int {
+  (@text.size + 1) * (Int(@font_size) * letter_percent / 100) / 2
+}
+
+// Larger letters stand lower, to keep clear of the tray's rim.
+pub fn Label.sink(self) -> F64 { (F64(@font_size) - usual_font_size) * 0.6 }
 
 fn Label.left(self) -> Int { @middle - @reach() }
 fn Label.right(self) -> Int { @middle + @reach() }
 
-pub fn of(sections: [Section]) -> List<Label> {
+pub fn of(sections: [Section], fit: Fit) -> List<Label> {
   // Each section has a label, with its grade and its count.
   claim result.size == sections.size
   claim every k, section in sections {
@@ -29,15 +50,16 @@ pub fn of(sections: [Section]) -> List<Label> {
     grade: section.grade,
     text: "{section.grade.title} {section.beans.size}",
     middle: section.middle().x,
+    font_size: fit.font_size,
   })
 
   // Crowded labels give way equally to both sides, and are then kept within the picture.
-  (rightward, leftward) = (pushed_right(row), pushed_left(row))
+  (rightward, leftward) = (pushed_right(row, fit.edge), pushed_left(row, fit.edge))
   for k, edit label in row {
     label.middle = (rightward[k].middle + leftward[k].middle) / 2
   }
 
-  pushed_left(pushed_right(row))
+  pushed_left(pushed_right(row, fit.edge), fit.edge)
 }
 
 // They run from left to right, and none overlaps another.
@@ -47,7 +69,7 @@ spec fn are_apart(row: [Label]) -> Bool {
   }
 }
 
-fn pushed_right(take row: List<Label>) -> List<Label> {
+fn pushed_right(take row: List<Label>, edge: Int) -> List<Label> {
   var limit = -edge
   for edit label in row {
     label.middle = max(label.middle, limit + label.reach())
@@ -57,7 +79,7 @@ fn pushed_right(take row: List<Label>) -> List<Label> {
   row
 }
 
-fn pushed_left(take row: List<Label>) -> List<Label> {
+fn pushed_left(take row: List<Label>, edge: Int) -> List<Label> {
   claim are_apart(result)
 
   var limit = edge

@@ -4,17 +4,17 @@ import ./board
 import ./chamber { Jet, Point }
 import ./cursor
 import ./gesture
-import ./labels
+import ./labels { Fit }
 import ./layout
 import ./session
 import ./tray { Spot }
 
 // An SVG fits its view box to the stage just as the camera does, so it can use the same places.
-pub view Overlay() {
+pub view Overlay(fit: Fit) {
   (corner, size) = (layout.top_left.to_f64(), layout.size.to_f64())
 
   <svg viewBox="{corner.x} {corner.y} {size.x} {size.y}">
-    <TrayLabels/>
+    <TrayLabels fit={fit}/>
     if bench.tool == :jets {
       for k, jet in session.setup.chamber.jets key k {
         <Handle jet={jet} is_chosen={k == bench.chosen_jet}/>
@@ -37,11 +37,12 @@ view Cross(at: Point, is_down: Bool) {
   </g>
 }
 
-view TrayLabels() {
-  for label in labels.of(session.sections) key label.grade {
+view TrayLabels(fit: Fit) {
+  for label in labels.of(session.sections, fit) key label.grade {
     <text
       x={F64(Spot { x: label.middle, y: 0 }.in_picture().x)}
-      y={F64(layout.tray_label_y)}
+      y={F64(layout.tray_label_y) + label.sink() / 1000.0}
+      font-size={F64(label.font_size) / 1000.0}
       text-anchor="middle"
     >
       {label.text}

@@ -31,14 +31,22 @@ test "the opening roast is a good cup, with no bean scorched and each grade labe
   expect scorched_figure(tab) == ["Scorched", "0"]
   expect tab.texts(css(".figures > :nth-last-child(2) > *")) == ["First crack", "0:37"]
 
-  for width in [1280, 390] {
-    tab.resize(width, 800)
+  for (width, height) in [(1280, 800), (390, 800), (390, 664), (390, 560)] {
+    tab.resize(width, height)
+    wait(140ms)
     expect tab.texts(css(".stage text"))
       == ["Pale 12", "Light 93", "Medium 245", "Dark 126", "Burnt 4"]
     (stage, boxes) = (tab.bounding_box(css(".stage")), tab.bounding_boxes(css(".stage text")))
     expect boxes[0].x >= stage.x and boxes[4].x + boxes[4].width <= stage.x + stage.width
     for k in 1..5 { expect boxes[k - 1].x + boxes[k - 1].width < boxes[k].x }
+
+    font_size = tab.attribute(css(".stage text:first-of-type"), "font-size")?.to_float() else 0.0
+    expect font_size * min(stage.width / 73.0, stage.height / 82.0) >= 11.0
+    advice = tab.bounding_box(css(".advice"))
+    expect boxes.all(box => box.height >= 11.0 and not box.overlaps(advice))
   }
+
+  expect tab.is_visible("No batches yet. The tour's aren't logged.")
 }
 
 test "a lid is pointed out for as long as it's on, even in a pause" {

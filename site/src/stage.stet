@@ -7,6 +7,7 @@ import ./bench
 import ./chamber { Point }
 import ./cursor
 import ./draw/picture { Picture }
+import ./labels { Fit }
 import ./layout
 import ./overlay { Overlay }
 import ./roaster
@@ -22,6 +23,7 @@ const most_steps = 6.25
 
 var screen: HTMLCanvasElement? = none
 var has_gpu: Bool? = none
+var label_fit = Fit.of_stage(680.0, 800.0)
 
 // A browser may take its GPU away, as after a long sleep, and then have none for a while.
 task find_gpu {
@@ -54,6 +56,7 @@ task play {
 
     sound.crackle(session.world.puffs.cracks - cracks)
     graphics.resize_to_display(canvas)
+    @label_fit = Fit.of_stage(F64(canvas.client_width), F64(canvas.client_height))
     picture.draw(session.world, session.setup, canvas)
   }
 }
@@ -83,7 +86,7 @@ pub view Stage() {
       on.keyup={if event.key == "Tab" { cursor.show() }}
       on.blur={cursor.hide()}
     ></canvas>
-    <Overlay/>
+    <Overlay fit={@label_fit}/>
     if @has_gpu == false { <p class="alert">"This page needs WebGPU."</p> }
   </div>
 }
