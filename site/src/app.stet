@@ -3,6 +3,7 @@ import widgets/shortcuts { Command }
 import widgets/toasts
 import widgets/tooltips
 import ./bench
+import ./logbook
 import ./panels/controls { Controls }
 import ./panels/ledger { Ledger }
 import ./panels/planner { Planner }
@@ -10,6 +11,9 @@ import ./panels/readout { Readout }
 import ./panels/workshop { Workshop }
 import ./session
 import ./stage { Stage }
+
+// Nothing but the scoring of a batch adds to the log.
+claim never uses logbook.add except [session.publish]
 
 type Shortcut = undo | redo | pause | fast_forward
 

@@ -76,6 +76,10 @@ pub fn step() {
 }
 
 fn publish() {
+  // A batch is logged only as it gets its score, and so only once.
+  claim logbook.add.calls.size <= 1
+  claim if logbook.add called { old @judged is none and @judged is not none }
+
   @report = @world.report()
   @entries = @world.journal.entries
   @spells = @world.journal.spells
@@ -86,9 +90,9 @@ fn publish() {
 
 fn judge() {
   result = Cupping.of_roast(@world.roaster, @setup.goal)
-  @judged = result
   @best_score = max(@best_score, result.score)
   if @touring is none { logbook.add(@batch_number, @world, result, @recipe) }
+  @judged = result
 }
 
 fn adjust(change: fn(edit Setup)) {
