@@ -24,18 +24,14 @@ pub fn Fit.of_stage(width: F64, height: F64) -> Fit {
   Fit { font_size: u16(font_size), edge: (shown / 2.0).to_int_clamped() }
 }
 
-pub data Label { grade: Grade, text: Text, middle: Int, font_size: u16 }
-
-// How far it reaches from its middle, with half a space to spare.
-fn Label.reach(self) -> Int {
-  (@text.size + 1) * (Int(@font_size) * letter_percent / 100) / 2
-}
-
 // Larger letters stand lower, to keep clear of the tray's rim.
-pub fn Label.sink(self) -> F64 { (F64(@font_size) - usual_font_size) * 0.6 }
+pub fn Fit.sink(self) -> F64 { (F64(@font_size) - usual_font_size) * 0.6 }
 
-fn Label.left(self) -> Int { @middle - @reach() }
-fn Label.right(self) -> Int { @middle + @reach() }
+// `reach` is how far it goes from its middle, with half a space to spare.
+pub data Label { grade: Grade, text: Text, middle: Int, reach: Size }
+
+fn Label.left(self) -> Int { @middle - @reach }
+fn Label.right(self) -> Int { @middle + @reach }
 
 pub fn of(sections: [Section], fit: Fit) -> List<Label> {
   // Each section has a label, with its grade and its count.
@@ -46,11 +42,11 @@ pub fn of(sections: [Section], fit: Fit) -> List<Label> {
 
   claim are_apart(result)
 
-  var row = sections.map(section => Label {
-    grade: section.grade,
-    text: "{section.grade.title} {section.beans.size}",
-    middle: section.middle().x,
-    font_size: fit.font_size,
+  letter_width = Int(fit.font_size) * letter_percent / 100
+  var row = sections.map(section => {
+    text = "{section.grade.title} {section.beans.size}"
+    reach = (text.size + 1) * letter_width / 2
+    Label { grade: section.grade, text, middle: section.middle().x, reach }
   })
 
   // Crowded labels give way equally to both sides, and are then kept within the picture.
@@ -65,14 +61,16 @@ pub fn of(sections: [Section], fit: Fit) -> List<Label> {
 // They run from left to right, and none overlaps another.
 spec fn are_apart(row: [Label]) -> Bool {
   every later in 0..row.size {
-    every earlier in 0..later { row[earlier].right() <= row[later].left() }
+    every earlier in 0..later {
+      row[earlier].middle + row[earlier].reach <= row[later].middle - row[later].reach
+    }
   }
 }
 
 fn pushed_right(take row: List<Label>, edge: Int) -> List<Label> {
   var limit = -edge
   for edit label in row {
-    label.middle = max(label.middle, limit + label.reach())
+    label.middle = max(label.middle, limit + label.reach)
     limit = label.right()
   }
 
@@ -89,7 +87,7 @@ fn pushed_left(take row: List<Label>, edge: Int) -> List<Label> {
       every earlier in k..later { row[earlier].right() <= row[later].left() }
     }
 
-    row[k].middle = min(row[k].middle, limit - row[k].reach())
+    row[k].middle = min(row[k].middle, limit - row[k].reach)
     limit = row[k].left()
   }
 

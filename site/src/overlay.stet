@@ -41,8 +41,8 @@ view TrayLabels(fit: Fit) {
   for label in labels.of(session.sections, fit) key label.grade {
     <text
       x={F64(Spot { x: label.middle, y: 0 }.in_picture().x)}
-      y={F64(layout.tray_label_y) + label.sink() / 1000.0}
-      font-size={F64(label.font_size) / 1000.0}
+      y={F64(layout.tray_label_y) + fit.sink() / 1000.0}
+      font-size={F64(fit.font_size) / 1000.0}
       text-anchor="middle"
     >
       {label.text}
