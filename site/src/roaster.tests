@@ -349,3 +349,28 @@ test "a profile that eases off keeps the beans that a steady blower loses" {
   expect loss_and_score(steady) == (416, 52)
   expect loss_and_score(Setup { ..steady, steering: :in_charge }) == (1, 76)
 }
+
+// A number that changes with any bean's place, speed, temperature or color.
+fn fingerprint(beans: Batch) -> Int {
+  var sum = 0
+  for id, one in beans.beans {
+    motion = if beans.places[id] is :chamber(it) {
+      [it.x, it.y, it.across, it.down]
+    } else {
+      [0; 4]
+    }
+
+    for part in motion[..] + [one.temperature, one.color] {
+      sum = (sum * 31 + part) % 1_000_000_007
+    }
+  }
+
+  sum
+}
+
+// These were taken before there was any knocking.
+test "a batch that isn't knocked roasts exactly as it always has" {
+  set_time_limit(4m)
+  expect Design.all.map(design => fingerprint(roast(Setup.of(design), 40).batch))
+    == [450925782, 458292986, 291966686, 629726404, 295655403, 695805268]
+}
