@@ -3,6 +3,7 @@
 import ./bean { Bean, Gust }
 import ./board { Cell, Field }
 import ./dice { Dice }
+import ./knocking
 import ./motion { Around, Body, Neighbor }
 
 pub const size = 480
@@ -268,6 +269,34 @@ fn Batch.neighbor(self, column: Int, row: Int, walls: Field<Bool>) -> Neighbor {
   if not (0 <= column < board.columns) { return :wall }
   cell = board.find_cell(column, row) else return :gap
   if walls[cell] { :wall } else if @occupants[cell] is none { :gap } else { :bean }
+}
+
+// ## A knock
+
+// Jogs each bean in the chamber by one cell, toward the nearest of these targets.
+pub fn Batch.knock(edit self, targets: [Cell], walls: Field<Bool>, gusts: Field<Gust>) {
+  for turn in @turns(targets) { @jog(turn.id, turn.target, walls, gusts) }
+}
+
+data Turn { id: BeanId, from: Cell, target: Cell }
+
+// Those that are nearest to their targets go first, so that the ones behind can follow.
+fn Batch.turns(self, targets: [Cell]) -> List<Turn> {
+  var turns = List<Turn>()
+  for id, place in @places {
+    if place.cell() is some(from) and knocking.nearest(from, targets) is some(target) {
+      turns.push(Turn { id, from, target })
+    }
+  }
+
+  turns.sort_by(turn => knocking.rank(turn.from, turn.target))
+  turns
+}
+
+fn Batch.jog(edit self, id: BeanId, target: Cell, walls: Field<Bool>, gusts: Field<Gust>) {
+  :chamber(body) = @places[id] else panic("only a bean in the chamber has a turn")
+  gust = gusts[body.cell() else panic("a bean in the chamber is on the board")]
+  @try_move(id, :chamber(body.jogged(target, @beans[id], gust, @around(body, walls))), walls)
 }
 
 // ## Counting

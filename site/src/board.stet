@@ -16,6 +16,9 @@ pub fn cell_at(column: Column, row: Row) -> Cell { row * columns + column }
 // The same for a place that may be off the board.
 pub fn find_cell(column: Int, row: Int) -> Cell? { cell_at(try Column.of(column), try Row.of(row)) }
 
+pub fn column_of(cell: Cell) -> Column { cell % columns }
+pub fn row_of(cell: Cell) -> Row { cell / columns }
+
 // Whether a point is on the board or its frame.
 pub fn is_near(x: F64, y: F64) -> Bool {
   -1.5 <= x <= F64(columns) + 1.5 and -1.5 <= y <= F64(rows) + 1.5

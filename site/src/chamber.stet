@@ -47,6 +47,9 @@ pub fn Jet.outlets(self) -> List<Cell> {
   List.filled_by(2 * jet_half_width + 1, k => board.cell_at(@column - jet_half_width + k, @row - 1))
 }
 
+// The cell just above the middle of its mouth, which a knock sends beans toward.
+pub fn Jet.target(self) -> Cell { board.cell_at(@column, @row - 1) }
+
 pub fn Jet.direction(self) -> Point {
   angle = F64(@aim).to_radians()
   vec2(angle.sin(), -angle.cos())

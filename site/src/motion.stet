@@ -57,6 +57,23 @@ pub fn Body.next(self, bean: Bean, gust: Gust, around: Around, edit dice: Dice) 
   body
 }
 
+// Where a knock takes the bean. It keeps its speed, and its place within a cell.
+pub fn Body.jogged(self, target: Cell, bean: Bean, gust: Gust, around: Around) -> Body {
+  require @cell() is not none
+
+  // Even in a knock, a bean only rises on air that outweighs it.
+  highest = if bean.is_lifted_by(gust) { -1 } else { 0 }
+  side = (board.column_of(target) - @column()).clamp(-1, 1)
+  way = (board.row_of(target) - @row()).clamp(highest, 1)
+  for (right, down) in [(side, way), (side, 0), (0, way)] {
+    if around.can_slip(right, down) {
+      return Body { ..self, x: @x + right * cell_size, y: @y + down * cell_size }
+    }
+  }
+
+  self
+}
+
 // A bean has no upward momentum of its own. It slows as the air's lead over its weight shrinks, and
 // stops climbing when that's gone.
 fn falling_speed(body: Body, bean: Bean, gust: Gust) -> Speed {
