@@ -3,7 +3,8 @@ import ./board { Cell }
 
 // The square of the straight line between two cells.
 fn distance(from: Cell, to: Cell) -> Int {
-  (right, down) = (board.column_of(to) - board.column_of(from), board.row_of(to) - board.row_of(from))
+  (right, down) =
+    (board.column_of(to) - board.column_of(from), board.row_of(to) - board.row_of(from))
   right * right + down * down
 }
 

@@ -97,7 +97,8 @@ pub data Drop { second: Int, celsius: Int }
 pub Drop is Json
 
 // `fan` follows the blower's setting, and takes a moment to get there. `first_crack` is the clock's
-// second when that came. A batch that's all spilled or blown out has no `drop`.
+// second when that came, and so is `last_knock`. A batch that's all spilled or blown out has no
+// `drop`.
 pub type Roaster {
   pub readonly batch: Batch,
   pub readonly air: Air = Air(),
@@ -106,6 +107,7 @@ pub type Roaster {
   pub readonly fan: F64 = 0.0,
   pub readonly first_crack: Int? = none,
   pub readonly drop: Drop? = none,
+  pub readonly last_knock: Int? = none,
 }
   claim @roasting_steps >= 0
   // It's done just when every bean is on the tray.
@@ -152,6 +154,16 @@ spec fn Roaster.notes_drop_fairly(self, after: Roaster) -> Bool {
   after.drop is some(drop)
     and drop.second == after.roasting_steps / 60
     and drop.celsius == after.batch.middle_celsius()
+}
+
+pub fn Roaster.can_knock(self) -> Bool { @phase == :roasting and @last_knock != @seconds() }
+
+// A knock comes between two steps, so the beans feel the air as the last step left it.
+pub fn Roaster.knock(edit self, setup: Setup) {
+  if not @can_knock() { return }
+  @last_knock = @seconds()
+  targets = setup.chamber.jets.map(jet => jet.target())
+  @batch.knock(targets, @solids(setup), @air.gusts(@batch.occupants))
 }
 
 pub fn Roaster.step(edit self, setup: Setup) {

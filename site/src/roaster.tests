@@ -374,3 +374,76 @@ test "a batch that isn't knocked roasts exactly as it always has" {
   expect Design.all.map(design => fingerprint(roast(Setup.of(design), 40).batch))
     == [450925782, 458292986, 291966686, 629726404, 295655403, 695805268]
 }
+
+// A whole roast, which is knocked this many steps into each second from 0:01.
+fn knocked_roast(design: Design, steps_late: Int) -> Roaster {
+  setup = Setup.of(design)
+  var roaster = Roaster.new(1)
+  for _ in 0..120 * steps_a_second {
+    if roaster.seconds() >= 1 and roaster.roasting_steps % steps_a_second == steps_late {
+      roaster.knock(setup)
+    }
+
+    if roaster.phase != :done { roaster.step(setup) }
+  }
+
+  expect roaster.phase == :done
+  roaster
+}
+
+test "Bucket stays pale if it's left alone" {
+  set_time_limit(4m)
+  roaster = roast(Setup.of(:bucket), 123)
+  expect roaster.seconds() == 120 and roaster.phase == :roasting and count(roaster, :pale) > 450
+}
+
+test "Bucket roasts if it's knocked in each second" {
+  set_time_limit(4m)
+  roaster = knocked_roast(:bucket, each(0, 31, 59))
+  expect roaster.drop is some(drop) and 45 <= drop.second <= 65
+  expect count(roaster, :pale) < 60 and Cupping.of_roast(roaster, :medium).score >= 60
+}
+
+test "Fountain scorches if it's knocked in each second" {
+  set_time_limit(4m)
+  roaster = knocked_roast(:fountain, each(0, 31, 59))
+  expect roaster.batch.count_scorched() > 60
+  expect Cupping.of_roast(roaster, :medium).verdict is not :superb | :good
+}
+
+test "of a knock before every step, just the first in each second of the roast moves any bean" {
+  set_time_limit(2m)
+  setup = Setup.of(:bucket)
+  var roaster = Roaster.new(1), knocks = List<Int>()
+  for _ in 0..14 * steps_a_second {
+    if roaster.roasting_steps == 4 * steps_a_second { roaster.drop_batch() }
+    before = copy roaster.batch
+    roaster.knock(setup)
+    expect roaster.batch.beans == before.beans and roaster.batch.census() == before.census()
+    if roaster.batch.places != before.places { knocks.push(roaster.roasting_steps) }
+    roaster.step(setup)
+  }
+
+  expect knocks == [0, 60, 120, 180] and roaster.phase == :done
+}
+
+test "under a jet that's been raised, a knock lifts just those beans that the air outweighs" {
+  set_time_limit(2m)
+  var setup = Setup.of(:fountain), roaster = roast(setup, 8)
+  setup.chamber.jets.push(Jet { column: 20, row: 25, strength: 0 })
+  before = copy roaster
+  roaster.knock(setup)
+  var risen = 0, held = 0
+  for id, place in before.batch.places {
+    (:chamber(from), :chamber(to)) = (place, roaster.batch.places[id]) else panic("none has left")
+    gust = before.air.gust(board.cell_at(from.column(), from.row()))
+    if before.batch.beans[id].is_lifted_by(gust) {
+      if to.y < from.y { risen += 1 }
+    } else {
+      expect to.y >= from.y
+      if 24 < from.row() < 36 { held += 1 }
+    }
+  }
+
+  expect risen > 0 and held > 0
+}
