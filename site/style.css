@@ -51,7 +51,8 @@ header p { margin: 4px 0 0; color: var(--muted-foreground); }
 .segmented { display: flex; width: 100%; }
 .segmented button { flex: 1 1 auto; padding-inline: 6px; }
 .buttons { display: flex; gap: 4px; }
-.buttons .primary { flex: 1; }
+.roasting { flex-wrap: wrap; justify-content: end; }
+.roasting .primary { flex: 1 1 10em; }
 .steering { display: flex; justify-content: space-between; align-items: center; min-height: 28px; }
 .designs { display: grid; grid-template-columns: repeat(3, 1fr); gap: 6px; }
 .tools button { flex: 1; flex-direction: column; gap: 3px; height: auto; padding: 7px 0 5px; font-size: 12px; }
@@ -141,6 +142,12 @@ figure .linen { background: #e6dcc8; }
   header { padding: 6px 20px 0; }
   .advice { grid-area: advice; min-height: 5.5em; margin: 4px 20px 0; }
   .panel.left section:first-child { gap: 8px; margin-top: 0; padding-top: 8px; border-top: 0; }
+
+  /* The buttons stay in one row, so that none is pushed off the first screen. */
+  .roasting { flex-wrap: nowrap; }
+  .roasting > button { padding-inline: 8px; }
+  .roasting .primary { padding-inline: 4px; line-height: 1.1; white-space: normal; }
+
   .panel.right .heading { grid-area: heading; margin: 26px 20px 12px; }
   .figures { grid-area: figures; margin: 0 20px; }
   .panel.right [aria-label=Charts] { grid-area: charts; margin: 16px 20px 0; }

@@ -15,11 +15,12 @@ import ./stage { Stage }
 // Nothing but the scoring of a batch adds to the log.
 claim never uses logbook.add except [session.publish]
 
-type Shortcut = undo | redo | pause | fast_forward
+type Shortcut = undo | redo | knock | pause | fast_forward
 
 const commands: List<Command<Shortcut>> = [
   Command { id: :undo, label: "Undo", keys: "mod+z" },
   Command { id: :redo, label: "Redo", keys: "mod+shift+z" },
+  Command { id: :knock, label: "Knock", keys: "k" },
   Command { id: :pause, label: "Pause", keys: "p" },
   Command { id: :fast_forward, label: "Fast forward", keys: "f" },
 ]
@@ -28,6 +29,7 @@ fn run(shortcut: Shortcut, is_repeat: Bool) {
   match shortcut {
     :undo => bench.undo_change()
     :redo => bench.redo_change()
+    :knock => if not is_repeat { session.knock() }
     :pause => if not is_repeat { session.toggle_pause() }
     :fast_forward => if not is_repeat { session.toggle_fast() }
   }

@@ -250,3 +250,18 @@ test "a roast is repeated as it was when its pour ended, whatever came before or
   drop_and_score(tab)
   expect numbers(tab) == ["3", "1"] and not is_changed_by_hand(tab)
 }
+
+test "a knocked batch is logged as changed by hand, and roasting it again repeats no knock" {
+  set_time_limit(8m)
+  tab = open_roaster()
+  wait_for_clock(tab, "0:20")
+  tab.click("Knock")
+  wait_for_score(tab)
+  expect numbers(tab) == ["1"] and is_changed_by_hand(tab)
+
+  // This press comes in the pour, so it isn't a knock.
+  press_on_entry(tab, 1, "Roast again")
+  tab.press("k")
+  wait_for_score(tab)
+  expect numbers(tab) == ["2", "1"] and not is_changed_by_hand(tab)
+}

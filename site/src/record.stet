@@ -6,7 +6,8 @@ import ./world { World }
 
 const most_records = 20
 
-// The setup that a roast had when its pour ended, and whether it was changed from then to the drop.
+// The setup that a roast had when its pour ended, and whether the player changed it or knocked
+// from then to the drop.
 pub data Recipe { setup: Setup, is_changed_by_hand: Bool = false }
 pub Recipe is Json
 

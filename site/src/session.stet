@@ -27,7 +27,8 @@ pub var best_score = 0
 pub var is_paused = false
 pub var is_fast = false
 
-// The design that a tour has reached. The tour ends when the player changes a setting or a wall.
+// The design that a tour has reached. The tour ends when the player knocks, or changes a setting
+// or a wall.
 var touring: Design? = if @saved.found is none { :fountain } else { none }
 const longest_toured_seconds = 80
 
@@ -57,7 +58,15 @@ tested claim if @world.roaster.is_shut() and not @recipe.is_changed_by_hand {
   @recipe.setup == @setup
 }
 
+// No knock goes unrecorded, or leaves the tour on.
+tested claim if @world.roaster.last_knock is not none {
+  @recipe.is_changed_by_hand and @touring is none
+}
+
 pub live is_roasting = @report.phase is :loading | :roasting
+
+// The report can be a few steps behind the pour's end or the drop, so this asks the roaster.
+pub live can_knock = not @is_paused and @world.roaster.can_knock()
 pub live setting = @setup.setting_at(@report.seconds)
 
 // The clock and the sliders that show are those that the roaster goes by.
@@ -127,6 +136,13 @@ pub fn toggle_fast() { @is_fast = not @is_fast }
 pub fn follow_bean_at(at: Point) {
   @world.follow_bean_at(at.to_f32())
   publish()
+}
+
+pub fn knock() {
+  if not @can_knock { return }
+  @world.knock(@setup)
+  @touring = none
+  @recipe.is_changed_by_hand = true
 }
 
 pub fn drop_batch() {

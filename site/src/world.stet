@@ -64,4 +64,6 @@ pub fn World.drop_batch(edit self) {
   @roaster.drop_batch()
 }
 
+pub fn World.knock(edit self, setup: Setup) { @roaster.knock(setup) }
+
 pub fn World.report(self) -> Report { Report.of(@roaster, @journal) }

@@ -99,8 +99,22 @@ view MainButton() {
 }
 
 view Buttons() {
-  <div class="buttons">
+  <div class="buttons roasting">
     <MainButton/>
+    <button
+      data-tip="Jog the beans toward the jets"
+      data-tip-keys="K"
+      aria-disabled={not session.can_knock}
+      on.click={session.knock()}
+    >
+      "Knock"
+    </button>
+    <Toggles/>
+  </div>
+}
+
+view Toggles() {
+  <div class="buttons">
     <button
       class="icon ghost"
       aria-label="Pause"
