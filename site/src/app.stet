@@ -2,6 +2,7 @@
 import widgets/shortcuts { Command }
 import widgets/toasts
 import widgets/tooltips
+import ./batch
 import ./bench
 import ./logbook
 import ./panels/controls { Controls }
@@ -14,6 +15,9 @@ import ./stage { Stage }
 
 // Nothing but the scoring of a batch adds to the log.
 claim never uses logbook.add except [session.publish]
+
+// Nothing but the player's own press knocks.
+claim never uses batch.Batch.knock except [session.knock]
 
 type Shortcut = undo | redo | knock | pause | fast_forward
 

@@ -273,17 +273,91 @@ fn Batch.neighbor(self, column: Int, row: Int, walls: Field<Bool>) -> Neighbor {
 
 // ## A knock
 
+// A bean in the chamber stays in it, and only moves toward its nearest target. No other moves.
+pub spec fn jogs_fairly(before: Place, after: Place, targets: [Cell]) -> Bool {
+  :chamber(from) = before else return after == before
+  cell = from.cell() else return false
+  target = knocking.nearest(cell, targets) else return after == before
+  heads_for(from, after, target)
+}
+
+spec fn heads_for(from: Body, after: Place, target: Cell) -> Bool {
+  after is :chamber(to)
+    and is_between(from.column(), to.column(), target % board.columns)
+    and is_between(from.row(), to.row(), target / board.columns)
+}
+
+spec fn is_between(start: Int, at: Int, end: Int) -> Bool {
+  min(start, end) <= at <= max(start, end)
+}
+
+// A knock keeps a step's rules for the chamber, so it neither lifts a bean without the air's help
+// nor takes one through a wall.
+pub spec fn Batch.knocks_fairly_to(
+  self,
+  after: Batch,
+  targets: [Cell],
+  walls: [Bool],
+  gusts: [Gust],
+) -> Bool {
+  every id in 0..size {
+    is_fair_knock(@beans[id], @places[id], after.places[id], targets, walls, gusts)
+  }
+}
+
+spec fn is_fair_knock(
+  bean: Bean,
+  before: Place,
+  after: Place,
+  targets: [Cell],
+  walls: [Bool],
+  gusts: [Gust],
+) -> Bool {
+  jogs_fairly(before, after, targets)
+    and (before is not :chamber(_) or moves_fairly(bean, before, after, walls, gusts))
+}
+
 // Jogs each bean in the chamber by one cell, toward the nearest of these targets.
 pub fn Batch.knock(edit self, targets: [Cell], walls: Field<Bool>, gusts: Field<Gust>) {
-  for turn in @turns(targets) { @jog(turn.id, turn.target, walls, gusts) }
+  claim (old self).knocks_fairly_to(self, targets, walls, gusts)
+
+  // No bean is lost, warmed or darkened.
+  claim identical(@beans, old @beans)
+  claim every id in 0..size { @places[id].stage() == (old @places)[id].stage() }
+
+  turns = @turns(targets)
+  for k, turn in turns {
+    // No bean's turn disturbs another, so those that are waiting haven't moved.
+    invariant identical(@beans, old @beans)
+      and (old self).knocks_fairly_to(self, targets, walls, gusts)
+    invariant every later in k..turns.size {
+      @places[turns[later].id] == (old @places)[turns[later].id]
+    }
+
+    @jog(turn.id, turn.target, walls, gusts)
+  }
 }
 
 data Turn { id: BeanId, from: Cell, target: Cell }
 
 // Those that are nearest to their targets go first, so that the ones behind can follow.
 fn Batch.turns(self, targets: [Cell]) -> List<Turn> {
+  claim every turn in result {
+    @places[turn.id].cell() == turn.from and knocking.nearest(turn.from, targets) == turn.target
+  }
+
+  // No bean has two turns.
+  claim every later in 0..result.size {
+    every earlier in 0..later { result[earlier].id != result[later].id }
+  }
+
   var turns = List<Turn>()
   for id, place in @places {
+    invariant every turn in turns { turn.id < id }
+    invariant every later in 0..turns.size {
+      every earlier in 0..later { turns[earlier].id != turns[later].id }
+    }
+
     if place.cell() is some(from) and knocking.nearest(from, targets) is some(target) {
       turns.push(Turn { id, from, target })
     }
@@ -294,6 +368,11 @@ fn Batch.turns(self, targets: [Cell]) -> List<Turn> {
 }
 
 fn Batch.jog(edit self, id: BeanId, target: Cell, walls: Field<Bool>, gusts: Field<Gust>) {
+  claim moves_fairly((old @beans)[id], (old @places)[id], @places[id], walls, gusts)
+  claim (old @places)[id] is :chamber(from) and heads_for(from, @places[id], target)
+  claim identical(@beans, old @beans)
+  claim every other in 0..size { other == id or @places[other] == (old @places)[other] }
+
   :chamber(body) = @places[id] else panic("only a bean in the chamber has a turn")
   gust = gusts[body.cell() else panic("a bean in the chamber is on the board")]
   @try_move(id, :chamber(body.jogged(target, @beans[id], gust, @around(body, walls))), walls)

@@ -48,7 +48,11 @@ pub fn Jet.outlets(self) -> List<Cell> {
 }
 
 // The cell just above the middle of its mouth, which a knock sends beans toward.
-pub fn Jet.target(self) -> Cell { board.cell_at(@column, @row - 1) }
+pub fn Jet.target(self) -> Cell {
+  claim result % 60 == @column and not @covers(result) and @covers(result + 60)
+
+  board.cell_at(@column, @row - 1)
+}
 
 pub fn Jet.direction(self) -> Point {
   angle = F64(@aim).to_radians()

@@ -60,6 +60,8 @@ pub fn Body.next(self, bean: Bean, gust: Gust, around: Around, edit dice: Dice) 
 // Where a knock takes the bean. It keeps its speed, and its place within a cell.
 pub fn Body.jogged(self, target: Cell, bean: Bean, gust: Gust, around: Around) -> Body {
   require @cell() is not none
+  claim if result.y < @y { bean.is_lifted_by(gust) }
+  claim around.allows(result.column() - @column(), result.row() - @row())
 
   // Even in a knock, a bean only rises on air that outweighs it.
   highest = if bean.is_lifted_by(gust) { -1 } else { 0 }

@@ -110,6 +110,7 @@ pub type Roaster {
   pub readonly last_knock: Int? = none,
 }
   claim @roasting_steps >= 0
+  claim if @last_knock is some(second) { second <= @roasting_steps / 60 }
   // It's done just when every bean is on the tray.
   claim (@phase == :done) == @batch.places.all(place => place == :tray)
   // There's no first crack without the beans to show for it, and none is missed before the drop.
@@ -142,6 +143,7 @@ pub fn Roaster.drop_batch(edit self) {
   claim @phase == if old @phase == :done { Phase.done } else { Phase.dropping }
   claim identical(@batch, old @batch) and @first_crack == old @first_crack
   claim (old self).notes_drop_fairly(self)
+  claim @roasting_steps == old @roasting_steps and @last_knock == old @last_knock
 
   if not @is_shut() { return }
   @phase = :dropping
@@ -160,10 +162,26 @@ pub fn Roaster.can_knock(self) -> Bool { @phase == :roasting and @last_knock != 
 
 // A knock comes between two steps, so the beans feel the air as the last step left it.
 pub fn Roaster.knock(edit self, setup: Setup) {
+  claim if old @phase == :roasting and old @last_knock != @roasting_steps / 60 {
+    @last_knock == @roasting_steps / 60 and (old self).knocks_fairly_to(self, setup)
+  } else {
+    identical(self, old self)
+  }
+
+  // It changes no bean's temperature or color, and leaves the air and the clock alone.
+  claim identical(@batch.beans, old @batch.beans)
+  claim identical(self, Roaster { ..old self, batch: @batch, last_knock: @last_knock })
+
   if not @can_knock() { return }
   @last_knock = @seconds()
   targets = setup.chamber.jets.map(jet => jet.target())
   @batch.knock(targets, @solids(setup), @air.gusts(@batch.occupants))
+}
+
+// The batch's rules for a knock, with the player's walls and jets.
+pub spec fn Roaster.knocks_fairly_to(self, after: Roaster, setup: Setup) -> Bool {
+  targets = setup.chamber.jets.map(jet => jet.target())
+  @batch.knocks_fairly_to(after.batch, targets, @solids(setup), @air.gusts(@batch.occupants))
 }
 
 pub fn Roaster.step(edit self, setup: Setup) {
@@ -193,6 +211,9 @@ pub fn Roaster.step(edit self, setup: Setup) {
   }
 
   claim (old self).notes_drop_fairly(self)
+
+  // The clock never goes back and a knock is never forgotten, so no second can have another.
+  claim @roasting_steps >= old @roasting_steps and @last_knock == old @last_knock
 
   solids = @solids(setup)
   @blow(setup, solids)

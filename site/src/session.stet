@@ -139,6 +139,14 @@ pub fn follow_bean_at(at: Point) {
 }
 
 pub fn knock() {
+  // A knock doesn't take over from the profile, and isn't part of what "Roast again" repeats.
+  claim identical(@setup, old @setup) and identical(@recipe.setup, old @recipe.setup)
+  claim if not @is_paused and old @world.roaster.can_knock() {
+    @touring is none and @recipe.is_changed_by_hand
+  } else {
+    identical(@world, old @world) and @touring == old @touring and identical(@recipe, old @recipe)
+  }
+
   if not @can_knock { return }
   @world.knock(@setup)
   @touring = none

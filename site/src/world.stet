@@ -64,6 +64,16 @@ pub fn World.drop_batch(edit self) {
   @roaster.drop_batch()
 }
 
-pub fn World.knock(edit self, setup: Setup) { @roaster.knock(setup) }
+pub fn World.knock(edit self, setup: Setup) {
+  claim if old @roaster.can_knock() {
+    (old @roaster).knocks_fairly_to(@roaster, setup)
+  } else {
+    identical(self, old self)
+  }
+
+  claim identical(@roaster.batch.beans, old @roaster.batch.beans) and not @roaster.can_knock()
+
+  @roaster.knock(setup)
+}
 
 pub fn World.report(self) -> Report { Report.of(@roaster, @journal) }
