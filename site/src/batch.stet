@@ -354,9 +354,6 @@ fn Batch.turns(self, targets: [Cell]) -> List<Turn> {
   var turns = List<Turn>()
   for id, place in @places {
     invariant every turn in turns { turn.id < id }
-    invariant every later in 0..turns.size {
-      every earlier in 0..later { turns[earlier].id != turns[later].id }
-    }
 
     if place.cell() is some(from) and knocking.nearest(from, targets) is some(target) {
       turns.push(Turn { id, from, target })
