@@ -1,6 +1,8 @@
-import json
-import test_tabs { BrowserTab, becomes_true, css, role, wait }
-import ./looking { drag, open_roaster, open_with_setup, sliders, wait_for_clock }
+import test_tabs { BrowserTab, css, role, wait }
+import ./looking {
+  drag, drop_and_score, kept_setup, open_roaster, open_with_setup, press_on_entry, sliders,
+  wait_for_clock, wait_for_score,
+}
 import ./panels/charts { corners_of }
 import ./designs { Design }
 import ./panels/planner { listed_points, slow_start_points }
@@ -15,13 +17,6 @@ fn numbers(tab: BrowserTab) -> List<Text> {
 
 // What the newest entry says.
 fn newest(tab: BrowserTab) -> List<Text> { tab.texts(css(".log tbody tr:first-child td"))[..9] }
-
-fn wait_for_score(tab: BrowserTab) { expect becomes_true(2m, () => tab.is_visible("New batch")) }
-
-fn drop_and_score(tab: BrowserTab) {
-  tab.click("Drop the batch")
-  wait_for_score(tab)
-}
 
 test "a batch is logged once, never changes, and is followed by the next number after a reload" {
   set_time_limit(8m)
@@ -135,10 +130,6 @@ test "two tabs that finish a batch at the same moment each log it, and both entr
   }
 }
 
-fn press_on_entry(tab: BrowserTab, number: Int, button: Str) {
-  tab.click(css("[aria-label='Entry for batch {number}'] button", text: button))
-}
-
 test "one entry at a time is compared, on the present batch's axes, until it's switched off" {
   set_time_limit(4m)
   tab = open_with_setup(Setup.of(:fountain))
@@ -176,8 +167,6 @@ test "the log keeps the latest twenty, and a comparison ends when its entry goes
   tab.reload()
   expect numbers(tab) == latest and tab.is_visible("Batch 22")
 }
-
-fn kept_setup(tab: BrowserTab) -> Setup { json.decode<Setup>(tab.stored(:local, "setup") else "") }
 
 test "Twins by Slow start is logged the same at any pace, and can be compared and roasted again" {
   set_time_limit(12m)

@@ -32,6 +32,23 @@ pub fn wait_for_clock(tab: BrowserTab, time: Str) {
   expect becomes_true(2m, () => tab.texts(role(:timer)) == [time])
 }
 
+pub fn wait_for_score(tab: BrowserTab) {
+  expect becomes_true(2m, () => tab.is_visible("New batch"))
+}
+
+pub fn drop_and_score(tab: BrowserTab) {
+  tab.click("Drop the batch")
+  wait_for_score(tab)
+}
+
+pub fn press_on_entry(tab: BrowserTab, number: Int, button: Str) {
+  tab.click(css("[aria-label='Entry for batch {number}'] button", text: button))
+}
+
+pub fn kept_setup(tab: BrowserTab) -> Setup {
+  json.decode<Setup>(tab.stored(:local, "setup") else "")
+}
+
 // Lets two frames be drawn.
 pub fn develop(tab: BrowserTab) {
   tab.set_gpu_drawing(true)

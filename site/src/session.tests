@@ -1,6 +1,10 @@
 import json
 import test_tabs { BrowserTab, becomes_true, css, open_blank_tab, open_tab, role, wait }
-import ./looking { drag, open_roaster, open_with_setup, sliders, wait_for_clock }
+import ./looking {
+  color_at, develop, drag, drop_and_score, is_steel, kept_setup, open_roaster, open_with_setup,
+  sliders, wait_for_clock, wait_for_score,
+}
+import ./panels/planner { listed_points }
 import ./profile { profile_of }
 import ./roaster { twins_by_slow_start }
 
@@ -165,4 +169,73 @@ test "using the profile ends the tour" {
   tab.click("Use profile")
   tab.reload()
   expect tab.is_checked("Use profile")
+}
+
+// ## What the browser keeps
+
+fn build_in(tab: BrowserTab) {
+  tab.click("Twins")
+  drag(tab, [(4.0, 30.0), (4.0, 48.0)])
+  for _ in 0..2 { tab.click("Add point") }
+  tab.close()
+}
+
+fn expect_to_open_as_built(tab: BrowserTab) {
+  tab.reload()
+  develop(tab)
+  expect sliders(tab) == ["57%", "265 °C"]
+  expect listed_points(tab) == ["0:00 80% 270 °C", "0:30 80% 270 °C", "1:00 80% 270 °C"]
+  expect is_steel(color_at(tab, 8.0, 27.0)) and is_steel(color_at(tab, 4.0, 40.0))
+}
+
+test "going back to the profile leaves the setup that was made in another tab" {
+  set_time_limit(4m)
+  tab = open_roaster()
+  tab.click("Use profile")
+  tab.type("Heat", "300")
+  drop_and_score(tab)
+  build_in(open_roaster())
+  tab.click(each("New batch", "Resume profile"))
+  expect sliders(tab) == ["80%", "270 °C"] and not tab.is_visible("Resume profile")
+  expect_to_open_as_built(tab)
+}
+
+// A tab that's touring at 0:02, while another has built a setup.
+fn open_beside_builder() -> BrowserTab {
+  tab = open_roaster()
+  build_in(open_roaster())
+  wait_for_clock(tab, "0:02")
+  tab
+}
+
+test "ending the tour with no change leaves the setup that was made in another tab" {
+  set_time_limit(4m)
+  tab = open_beside_builder()
+  tab.click(each("Knock", "Medium"))
+
+  // The tour's batches aren't logged.
+  drop_and_score(tab)
+  expect tab.is_visible("Roast again")
+  expect_to_open_as_built(tab)
+}
+
+test "a small change in an old tab keeps all of that tab's setup" {
+  set_time_limit(4m)
+  tab = open_beside_builder()
+  tab.type("Blower", "79")
+  tab.reload()
+  expect sliders(tab) == ["79%", "270 °C"] and listed_points(tab) == ["0:00 80% 270 °C"]
+  expect kept_setup(tab) == Setup { ..Setup.of(:fountain), blower: 79 }
+}
+
+test "if nothing is kept yet, a knock keeps the tour's setup" {
+  set_time_limit(8m)
+  tab = open_roaster()
+  wait_for_clock(tab, "0:02")
+  tab.click("Knock")
+  tab.reload()
+  tab.set_gpu_drawing(false)
+  expect sliders(tab) == ["80%", "270 °C"] and kept_setup(tab) == Setup.of(:fountain)
+  wait_for_score(tab)
+  expect tab.texts(css(".log tbody td:nth-child(2)")) == ["75"]
 }
