@@ -5,7 +5,7 @@ with test_tabs
 
 pub fn listed_points(tab: BrowserTab) -> List<Text> { tab.texts(css(".point")) }
 
-fn enter(tab: BrowserTab, field: Str, text: Str) {
+pub fn enter(tab: BrowserTab, field: Str, text: Str) {
   tab.type(field, text)
   tab.press("enter")
 }
