@@ -19,6 +19,10 @@ claim never uses logbook.add except [session.publish]
 // Nothing but the player's own press knocks.
 claim never uses batch.Batch.knock except [session.knock]
 
+// The setup that's kept is replaced only by a change, or as the tour ends with none kept. The log
+// is apart from it, in files.
+claim never uses Storage.set except [session.adjust, session.keep_first_setup, Storage.set_file]
+
 type Shortcut = undo | redo | knock | pause | fast_forward
 
 const commands: List<Command<Shortcut>> = [

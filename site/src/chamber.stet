@@ -83,6 +83,30 @@ pub fn Chamber.erase(edit self, from: Point, to: Point) {
   }
 }
 
+// Whether the two have the same jets, and walls with the same outlines. `==` would also count the
+// depths far from any wall, which even a stroke that builds nothing can change.
+pub fn Chamber.is_like(self, other: Chamber) -> Bool {
+  claim if result {
+    every cell: Cell { @is_solid(cell) == other.is_solid(cell) }
+  }
+
+  for cell, depth in @depths {
+    if depth != other.depths[cell] and (@is_by_wall(cell) or other.is_by_wall(cell)) {
+      return false
+    }
+  }
+
+  @jets == other.jets
+}
+
+// Whether there's a wall in this cell, or in one of the eight around it.
+fn Chamber.is_by_wall(self, cell: Cell) -> Bool {
+  (column, row) = (board.column_of(cell), board.row_of(cell))
+  [-1, 0, 1].any(right => [-1, 0, 1].any(down => {
+    board.find_cell(column + right, row + down) is some(near) and @depths[near] > 0.0
+  }))
+}
+
 fn middle_of(cell: Cell) -> Point {
   vec2(F64(cell % board.columns) + 0.5, F64(cell / board.columns) + 0.5)
 }

@@ -85,6 +85,37 @@ pub fn Setup.resumed(self) -> Setup {
   if @steering == :off { self } else { Setup { ..self, steering: :in_charge } }
 }
 
+// Takes a ready-made chamber and its settings, and keeps the goal and the profile's points.
+pub fn Setup.move_to(edit self, design: Design) {
+  self = Setup { ..Setup.of(design), goal: @goal, profile: @profile }
+}
+
+// Whether a wall, a jet, a setting or the profile has changed. Handing the sliders back to the
+// profile isn't a change, since the page opens that way anyhow.
+pub fn Setup.is_changed_from(self, before: Setup) -> Bool {
+  // What isn't a change doesn't have to be saved, since it would open as the same roast.
+  claim result
+    or (@goal == before.goal
+      and @profile == before.profile
+      and @chamber.jets == before.chamber.jets)
+  claim result or every cell: Cell { @chamber.is_solid(cell) == before.chamber.is_solid(cell) }
+  claim result or @resumed().steering == before.resumed().steering
+  claim result
+    or @steering == :in_charge
+    or (@blower == before.blower and @celsius == before.celsius)
+
+  has_same_sliders = if @steering == :in_charge {
+    before.steering != :off
+  } else {
+    (@steering, @blower, @celsius) == (before.steering, before.blower, before.celsius)
+  }
+
+  not has_same_sliders
+    or @goal != before.goal
+    or @profile != before.profile
+    or not @chamber.is_like(before.chamber)
+}
+
 // These are in the order that they happen. While the batch is `dropping`, the walls and the jets
 // are swung out of its way.
 pub type Phase = loading | roasting | dropping | done

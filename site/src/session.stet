@@ -104,20 +104,16 @@ fn judge() {
   @judged = result
 }
 
+// Only a real change is saved, since it replaces whatever another tab has kept.
 fn adjust(change: fn(edit Setup)) {
+  before = copy @setup
   change(edit @setup)
-  note_change()
-}
-
-pub fn set_chamber(take built: Chamber) {
-  @setup.chamber = built
-  note_change()
-}
-
-fn note_change() {
   @touring = none
   @recipe.note(@setup, @world.roaster.phase)
+  if @setup.is_changed_from(before) { @saved.set(@setup) }
 }
+
+pub fn set_chamber(take built: Chamber) { adjust((edit it) => it.chamber = built) }
 
 pub fn set_blower(blower: Percent) { set_by_hand(Setting { ..@setting, blower }) }
 pub fn set_heat(celsius: Celsius) { set_by_hand(Setting { ..@setting, celsius }) }
@@ -178,15 +174,14 @@ fn load_batch() {
 }
 
 pub fn start_from(design: Design) {
-  @setup = Setup { ..Setup.of(design), goal: @setup.goal, profile: @setup.profile }
+  adjust((edit it) => it.move_to(design))
   load_batch()
 }
 
 // If that roast had been taken over by the end of its pour, so is this one, or its sliders would be
 // lost.
 pub fn roast_again(earlier: Setup) {
-  @setup = earlier
-  @touring = none
+  adjust((edit it) => it = earlier)
   load_batch()
 }
 
@@ -197,11 +192,12 @@ task go_on_from_log {
   if logbook.highest_number >= @batch_number { load_batch() }
 }
 
-task save {
+// With no setup kept, a reload would bring the tour back. Another tab may have just kept one.
+task keep_first_setup {
   run while @touring is none
-  restart on @setup
 
-  @saved.set(@setup)
+  @saved.read_again()
+  if @saved.found is none { @saved.set(@setup) }
 }
 
 // Left alone, the page shows the tray for a while and then roasts in the next chamber.
@@ -213,6 +209,7 @@ task tour {
 
   await sleep(10s)
   next = Design.all[(Int(design) + 1) % Design.all.size]
-  start_from(next)
+  @setup.move_to(next)
+  load_batch()
   @touring = next
 }
