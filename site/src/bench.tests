@@ -1,8 +1,10 @@
-import test_tabs { BrowserTab, css, open_tab }
+import test_tabs { BrowserTab, css, open_tab, role }
+import ./looking { drag, drop_and_score, kept_setup, open_roaster, sliders, wait_for_clock }
+import ./panels/planner { listed_points }
 
 with test_tabs
 
-// These tests need no picture, so they do without a GPU.
+// A test that needs no picture and no roast does without a GPU.
 fn open_twins() -> BrowserTab {
   tab = open_tab("/")
   tab.click("Twins")
@@ -112,4 +114,59 @@ test "a reload brings back all that the player has set" (
   tab.click("Jets")
   expect (knobs(tab), tab.texts(css("[aria-label=Roaster] output"))) == before
   expect tab.attribute(goal, "aria-pressed") == "true"
+}
+
+fn expect_setup(tab: BrowserTab, design: Design, points: Int) {
+  expect kept_setup(tab).chamber == design.chamber() and listed_points(tab).size == points
+}
+
+test "undoing Roast again brings back the profile, and redoing it what that replaced" {
+  set_time_limit(4m)
+  tab = open_roaster()
+  tab.click("Medium")
+  drop_and_score(tab)
+  tab.click("Twins")
+  for _ in 0..4 { tab.click("Add point") }
+  five = listed_points(tab)
+  tab.click("Roast again")
+  expect_setup(tab, :fountain, 1)
+
+  wait_for_clock(tab, "0:01")
+  tab.click("Undo")
+  expect_setup(tab, :twins, 5)
+  expect tab.is_visible("Batch 3") and tab.texts(role(:timer)) == ["0:01"]
+  expect sliders(tab) == ["80%", "270 °C"]
+
+  for (button, design, points) in [
+    ("Redo", Design.fountain, 1),
+    ("Add point", :fountain, 2),
+    ("Undo", :twins, 5),
+    ("Redo", :fountain, 2),
+    ("Undo", :twins, 5),
+  ] {
+    tab.click(button)
+    expect_setup(tab, design, points)
+  }
+
+  tab.reload()
+  expect_setup(tab, :twins, 5)
+  expect listed_points(tab) == five
+}
+
+test "a Roast again that changes only the profile is a step, and no other step touches the profile" {
+  set_time_limit(4m)
+  tab = open_roaster()
+  tab.click("Twins")
+  drop_and_score(tab)
+  for _ in 0..4 { tab.click("Add point") }
+  tab.click("Roast again")
+  expect_setup(tab, :twins, 1)
+  tab.click("Undo")
+  expect_setup(tab, :twins, 5)
+
+  drag(tab, [(4.0, 30.0), (4.0, 48.0)])
+  expect kept_setup(tab).chamber != Design.twins.chamber()
+  tab.click("Add point")
+  tab.click("Undo")
+  expect_setup(tab, :twins, 6)
 }
