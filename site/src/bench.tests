@@ -1,6 +1,13 @@
-import test_tabs { BrowserTab, css, open_tab, role }
-import ./looking { drag, drop_and_score, kept_setup, open_roaster, sliders, wait_for_clock }
+import json
+import random
+import test_tabs { BrowserTab, becomes_true, css, open_tab, role }
+import ./cupping { Cupping }
+import ./looking {
+  drag, drop_and_score, kept_setup, open_roaster, press_on_entry, sliders, wait_for_clock,
+}
 import ./panels/planner { listed_points }
+import ./profile { Profile, slow_start }
+import ./record { Recipe, Record }
 
 with test_tabs
 
@@ -169,4 +176,107 @@ test "a Roast again that changes only the profile is a step, and no other step t
   tab.click("Add point")
   tab.click("Undo")
   expect_setup(tab, :twins, 6)
+}
+
+// The setups of the log's entries. Any two share a chamber or a profile, or neither.
+const logged: List<Setup> = [
+  Setup.of(:fountain),
+  Setup { ..Setup.of(:fountain), profile: slow_start(), steering: :in_charge },
+  Setup { ..Setup.of(:twins), goal: :dark },
+]
+
+fn open_with_log() -> BrowserTab {
+  tab = open_tab("/")
+  tab.click("Medium")
+  for k, setup in logged {
+    entry = Record {
+      stamp: k,
+      number: u32(k + 1),
+      cupping: Cupping { score: 0, grade: :medium, verdict: :grassy },
+      scorched: 0,
+      first_crack: none,
+      drop: none,
+      curve: [],
+      recipe: Recipe { setup },
+    }
+
+    tab.store_file("log/{k}", json.encode(entry).bytes)
+  }
+
+  expect becomes_true(5s, () => tab.count(css(".log [role=group]")) == logged.size)
+  tab
+}
+
+// A step of Undo, from the ticket's words. Only a "Roast again" has a profile to bring back.
+data Step { before: Chamber, profile_before: Profile? }
+data Undone { step: Step, replaced: Setup }
+
+type Move = again(Int) | design(Design) | click(Text) | undo | redo
+
+fn draw_move(edit dice: random.Rng) -> Move {
+  match dice.below(12) {
+    0..=1 => :again(dice.below(logged.size))
+    2 => :design(Design.all[dice.below(2)])
+    3 => :click(["Use profile", "Light"][dice.below(2)])
+    4..=5 => :click("Add point")
+    6..=8 => :undo
+    else => :redo
+  }
+}
+
+test "among any other edits, Undo and Redo bring back just what their step replaced" (seed: u64) {
+  set_time_limit(15m)
+  tab = open_with_log()
+  var dice = random.new(seed), steps = List<Step>(), undone = List<Undone>()
+  for _ in 0..20 {
+    (before, batch) = (kept_setup(tab), tab.texts(css("[aria-label=Roast] h2")))
+    var expected = copy before, step: Step? = none
+    move = draw_move(edit dice)
+    match move {
+      :again(k) => {
+        press_on_entry(tab, k + 1, "Roast again")
+        if (logged[k].chamber, logged[k].profile) != (before.chamber, before.profile) {
+          step = Step { before: before.chamber, profile_before: before.profile }
+        }
+      }
+      :design(design) => {
+        tab.click(design.title)
+        if design.chamber() != before.chamber {
+          step = Step { before: before.chamber, profile_before: none }
+        }
+      }
+      :click(button) => tab.click(button)
+      :undo => {
+        tab.press("ctrl+z")
+        if steps.pop() is some(last) {
+          expected.chamber = last.before
+          expected.profile = last.profile_before else before.profile
+          undone.push(Undone { step: last, replaced: before })
+        }
+      }
+      :redo => {
+        tab.press("ctrl+shift+z")
+        if undone.pop() is some(last) {
+          expected.chamber = last.replaced.chamber
+          if last.step.profile_before is not none { expected.profile = last.replaced.profile }
+          steps.push(last.step)
+        }
+      }
+    }
+
+    if step is some(made) {
+      steps.push(made)
+      undone.clear()
+    }
+
+    if move is :undo | :redo {
+      expect kept_setup(tab).profile == expected.profile and kept_setup(tab) == expected
+      expect tab.texts(css("[aria-label=Roast] h2")) == batch
+      setting = expected.setting_at(0)
+      expect sliders(tab) == ["{setting.blower}%", "{setting.celsius} °C"]
+    }
+
+    expect tab.is_disabled("Undo") == steps.is_empty()
+    expect tab.is_disabled("Redo") == undone.is_empty()
+  }
 }
