@@ -1,10 +1,11 @@
 // The state of the workbench: the tool in hand, what it's doing, and what can be undone.
-import extra/undo
 import ./chamber { Aim, Chamber, Jet, Percent, Point }
 import ./designs { Design }
 import ./gesture { Gesture, Tool }
+import ./profile { Profile }
 import ./roaster { Setup }
 import ./session
+import ./undoing { History }
 
 pub var tool = Tool.pen
 pub var is_mirrored = false
@@ -25,7 +26,7 @@ type Slider = valve(jet: Int) | aim(jet: Int)
 
 var held: Held? = none
 var sliding: Slider? = none
-var history = undo.History<Chamber>.new(max_steps: 50)
+var history = History()
 
 pub live holder = @held?.hand
 pub live can_undo = @history.can_undo()
@@ -72,23 +73,26 @@ fn let_go() {
 fn change(make_change: fn(edit Chamber)) {
   let_go()
   var built = session.setup.chamber
-  @history.change(edit built, make_change)
+  make_change(edit built)
+  if built != session.setup.chamber { @history.record(session.setup.chamber) }
   session.set_chamber(built)
 }
 
 pub fn undo_change() {
   let_go()
-  var built = session.setup.chamber
-  if not @history.undo(edit built) { return }
-  session.set_chamber(built)
-  @last_chosen_jet = 0
+  var built = session.setup.chamber, plan = session.setup.profile
+  if @history.undo(edit built, edit plan) { bring_back(built, plan) }
 }
 
 pub fn redo_change() {
   let_go()
-  var built = session.setup.chamber
-  if not @history.redo(edit built) { return }
+  var built = session.setup.chamber, plan = session.setup.profile
+  if @history.redo(edit built, edit plan) { bring_back(built, plan) }
+}
+
+fn bring_back(take built: Chamber, take plan: Profile) {
   session.set_chamber(built)
+  session.set_profile(plan)
   @last_chosen_jet = 0
 }
 
@@ -98,7 +102,12 @@ pub fn start_from(design: Design) {
 }
 
 pub fn roast_again(earlier: Setup) {
-  change((edit built) => built = earlier.chamber)
+  let_go()
+  now = session.setup
+  if not earlier.chamber.is_like(now.chamber) or earlier.profile != now.profile {
+    @history.record_with_profile(now.chamber, now.profile, earlier.profile)
+  }
+
   session.roast_again(earlier)
 }
 

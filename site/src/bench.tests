@@ -178,7 +178,7 @@ test "a Roast again that changes only the profile is a step, and no other step t
   expect_setup(tab, :twins, 6)
 }
 
-// The setups of the log's entries. Any two share a chamber or a profile, or neither.
+// The setups of the log's entries. Two share a chamber, and two a profile.
 const logged: List<Setup> = [
   Setup.of(:fountain),
   Setup { ..Setup.of(:fountain), profile: slow_start(), steering: :in_charge },
@@ -224,11 +224,11 @@ fn draw_move(edit dice: random.Rng) -> Move {
   }
 }
 
-test "among any other edits, Undo and Redo bring back just what their step replaced" (seed: u64) {
-  set_time_limit(15m)
+test "among any other edits, Undo and Redo bring back just what their step replaced" {
+  set_time_limit(8m)
   tab = open_with_log()
-  var dice = random.new(seed), steps = List<Step>(), undone = List<Undone>()
-  for _ in 0..20 {
+  var dice = random.new(each(0..20)), steps = List<Step>(), undone = List<Undone>()
+  for _ in 0..45 {
     (before, batch) = (kept_setup(tab), tab.texts(css("[aria-label=Roast] h2")))
     var expected = copy before, step: Step? = none
     move = draw_move(edit dice)

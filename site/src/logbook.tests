@@ -6,6 +6,7 @@ import ./looking {
 import ./panels/charts { corners_of }
 import ./designs { Design }
 import ./panels/planner { listed_points, slow_start_points }
+import ./profile { profile_of }
 import ./roaster { Setup, twins_by_slow_start }
 
 with test_tabs
@@ -211,7 +212,11 @@ test "Twins by Slow start is logged the same at any pace, and can be compared an
   expect numbers(tab) == ["1"]
 
   tab.click("Undo")
-  expect kept_setup(tab) == Setup { ..twins_by_slow_start(:dark), chamber: Design.bucket.chamber() }
+  expect kept_setup(tab) == Setup {
+    ..twins_by_slow_start(:dark),
+    chamber: Design.bucket.chamber(),
+    profile: profile_of([(0, 60, 180), (60, 58, 180)]),
+  }
 }
 
 test "a roast is repeated as it was when its pour ended, whatever came before or after" {
