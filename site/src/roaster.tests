@@ -447,3 +447,45 @@ test "under a jet that's been raised, a knock lifts just those beans that the ai
 
   expect risen > 0 and held > 0
 }
+
+fn fountain_with(jets: chamber.Jets) -> Setup {
+  var setup = Setup.of(:fountain)
+  setup.chamber.jets = jets
+  setup
+}
+
+test "a jet at 5% that overlaps Fountain's leaves its roast as it was" {
+  set_time_limit(8m)
+  (full, weak) = (Jet { column: 30, row: 50 }, Jet { column: 30, row: 50, strength: 5 })
+  setup = fountain_with(
+    each(
+      [full, weak],
+      [full, Jet { ..weak, column: 29 }],
+      [full, Jet { ..weak, column: 32 }],
+      [weak, full],
+    )
+  )
+  var roaster = Roaster.new(1)
+  while roaster.seconds() < 30 { roaster.step(setup) }
+  expect roaster.batch.middle_celsius() == 172
+  run(edit roaster, setup, 40)
+  expect Grade.all.map(grade => count(roaster, grade)) == [12, 93, 245, 126, 4]
+}
+
+// Each of these mouths ends where the next begins, so two cells have a side in common.
+test "jets that touch but share no cell roast as they always have" {
+  set_time_limit(4m)
+  jets = [
+    Jet { column: 30, row: 50, aim: 20 },
+    Jet { column: 25, row: 50, aim: -30, strength: 40 },
+    Jet { column: 35, row: 50, aim: 45, strength: 70 },
+  ]
+
+  var setup = Setup.of(:bucket)
+  prints = [jets[..], jets.reversed()].map(order => {
+    setup.chamber.jets = order
+    fingerprint(roast(setup, 10).batch)
+  })
+
+  expect prints == [507004629, 49426198]
+}
