@@ -105,3 +105,60 @@ test "a bean takes its heat from its own cell" {
   expect air.temperature(board.cell_at(12, 34)) == 208.5
   expect air.celsius.count(celsius => celsius != 20.0) == 1
 }
+
+// With one row, few columns and few valves, mouths often overlap, touch and tie.
+data Crowded { column: Int, aim: chamber.Aim, valve: Int }
+  where 0 <= column <= 11 and 0 <= valve <= 2
+
+type Crowd = List<Crowded> where it.size <= 4
+
+// Of the jets whose mouths have this column, the most open, and then the latest.
+fn owner(blasts: [Blast], column: Int) -> Int? {
+  List
+    .filled_by(blasts.size, k => k)
+    .filter(k => (blasts[k].jet.column - column).abs() <= 2)
+    .max_by(k => (blasts[k].jet.strength, k))
+}
+
+// Two cells have one side between them. If their jets overlap it's the winner's, and if they only
+// touch it's the later one's.
+fn owner_of_left_side(blasts: [Blast], column: Int) -> Int? {
+  left = owner(blasts, column - 1) else return owner(blasts, column)
+  right = owner(blasts, column) else return left
+  (one, other) = (blasts[left].jet, blasts[right].jet)
+  if other.column - one.column > 4 or one.strength == other.strength { return max(left, right) }
+  if one.strength > other.strength { left } else { right }
+}
+
+test "each cell of a mouth blows as its most open jet would alone, or in a tie the latest" (
+  crowd: Crowd,
+) {
+  set_time_limit(2m)
+  blasts = crowd.map(one => {
+    jet = Jet { column: 24 + one.column, row: 50, aim: one.aim, strength: [5, 60, 100][one.valve] }
+    Blast { jet, speed: F64(jet.strength) / 100.0, celsius: 250.0 }
+  })
+
+  filling =
+    List.filled_by(board.cell_count, cell => if cell / 60 >= 50 { Filling.solid } else { :nothing })
+  var air = Air.new(), model = Air.new()
+  air.step(filling, blasts)
+
+  model.fill(filling)
+  for column in 0..board.columns {
+    (above, mouth) = (index(column, 49), index(column, 50))
+    if owner(blasts, column) is some(k) {
+      down = blasts[k].jet.direction().y * blasts[k].speed
+      (model.down[above], model.down[mouth]) = (down, down)
+      (model.celsius[above], model.celsius[mouth]) = (250.0, 250.0)
+    }
+
+    if owner_of_left_side(blasts, column) is some(k) {
+      model.across[above] = blasts[k].jet.direction().x * blasts[k].speed
+    }
+  }
+
+  model.find_pressure()
+  model.apply_pressure()
+  expect air == model
+}

@@ -284,6 +284,13 @@ fn Roaster.blow(edit self, setup: Setup, solids: Field<Bool>) {
   // A jet gives air and heat only where they have a way out.
   claim before Air.blow_into(_, cell, _) { sealing.has_way_out(cell, solids) }
 
+  // No jet takes a cell of its mouth from one whose valve is more open.
+  claim before Air.blow_into(_, cell, blast) {
+    every jet in setup.chamber.jets {
+      jet.strength <= blast.jet.strength or not jet.outlets().has(cell)
+    }
+  }
+
   // The fan heads for the blower's setting at this second.
   claim if @phase == :roasting {
     identical(@fan, old @fan + (F64(@setting(setup).blower) / 100.0 - old @fan) * 0.04)
