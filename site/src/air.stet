@@ -60,14 +60,20 @@ fn index(column: Int, row: Int) -> Int { (row + 1) * width + column + 1 }
 fn index_of(cell: Cell) -> Int { index(cell % board.columns, cell / board.columns) }
 
 pub fn Air.step(edit self, filling: Field<Filling>, blasts: [Blast]) {
-  claim before Air.blow_into(_, cell, _) {
+  claim before Air.blow_into(_, cell, _, _) {
     filling[cell].lets_air_through() and blasts.any(one => one.jet.outlets().has(cell))
+  }
+
+  claim before Air.blow_into(_, cell, blast, _) {
+    every one in blasts {
+      one.jet.strength <= blast.jet.strength or not one.jet.outlets().has(cell)
+    }
   }
 
   @fill(filling)
   @carry()
   @mix()
-  for blast in blasts { @blow(blast) }
+  for k, blast in blasts { @blow(blast, lost_cells(blasts, k)) }
   @find_pressure()
   @apply_pressure()
 }
@@ -155,24 +161,42 @@ fn sample(grid: [F64], x: F64, y: F64) -> F64 {
   top + (bottom - top) * lower
 }
 
-fn Air.blow(edit self, blast: Blast) {
+// The cells of the kth jet's mouth that go to another, whose valve is more open, or is as open and
+// was added later.
+fn lost_cells(blasts: [Blast], k: Int) -> List<Cell> {
+  require 0 <= k < blasts.size
+
+  jet = blasts[k].jet
+  jet.outlets().filter(cell => {
+    blasts.any(one => one.jet.strength > jet.strength and one.jet.outlets().has(cell))
+      or blasts[k + 1..].any(
+        one => one.jet.strength == jet.strength and one.jet.outlets().has(cell)
+      )
+  })
+}
+
+fn Air.blow(edit self, blast: Blast, lost: [Cell]) {
   // A fan that's winding down never quite reaches zero.
   if blast.speed < 0.01 { return }
 
   for cell in blast.jet.outlets() {
-    if @filling[index_of(cell)].lets_air_through() { @blow_into(cell, blast) }
+    if @filling[index_of(cell)].lets_air_through() and not lost.has(cell) {
+      @blow_into(cell, blast, lost)
+    }
   }
 }
 
 // One part of a jet's mouth, which is just under this cell. Air and heat come in nowhere else.
-pub fn Air.blow_into(edit self, cell: Cell, blast: Blast) {
+pub fn Air.blow_into(edit self, cell: Cell, blast: Blast, lost: [Cell]) {
   (above, velocity) = (index_of(cell), blast.jet.direction() * blast.speed)
   mouth = above + width
   @down[mouth] = velocity.y
   @down[above] = velocity.y * @ease_down[above]
-  @across[above] = velocity.x * @ease_across[above]
-  @across[above + 1] = velocity.x * @ease_across[above + 1]
   (@celsius[mouth], @celsius[above]) = (blast.celsius, blast.celsius)
+
+  // A cell that's lost takes both of its sides with it, or this jet would still bend its aim.
+  if lost.all(it => it != cell - 1) { @across[above] = velocity.x * @ease_across[above] }
+  if lost.all(it => it != cell + 1) { @across[above + 1] = velocity.x * @ease_across[above + 1] }
 }
 
 // Finds the pressure at which as much air leaves each cell as enters it. A few rounds are enough,

@@ -282,10 +282,10 @@ fn Roaster.solids(self, setup: Setup) -> Field<Bool> {
 
 fn Roaster.blow(edit self, setup: Setup, solids: Field<Bool>) {
   // A jet gives air and heat only where they have a way out.
-  claim before Air.blow_into(_, cell, _) { sealing.has_way_out(cell, solids) }
+  claim before Air.blow_into(_, cell, _, _) { sealing.has_way_out(cell, solids) }
 
   // No jet takes a cell of its mouth from one whose valve is more open.
-  claim before Air.blow_into(_, cell, blast) {
+  claim before Air.blow_into(_, cell, blast, _) {
     every jet in setup.chamber.jets {
       jet.strength <= blast.jet.strength or not jet.outlets().has(cell)
     }

@@ -466,7 +466,7 @@ test "a jet at 5% that overlaps Fountain's leaves its roast as it was" {
     )
   )
   var roaster = Roaster.new(1)
-  while roaster.seconds() < 30 { roaster.step(setup) }
+  while roaster.roasting_steps < 30 * steps_a_second + 30 { roaster.step(setup) }
   expect roaster.batch.middle_celsius() == 172
   run(edit roaster, setup, 40)
   expect Grade.all.map(grade => count(roaster, grade)) == [12, 93, 245, 126, 4]
