@@ -67,6 +67,22 @@ test "a lid is pointed out for as long as it's on, even in a pause" {
   expect not tab.is_visible(warning)
 }
 
+test "beside an empty chamber, the advice is that the batch is on its way to the tray" {
+  set_time_limit(8m)
+  tab = open_roaster()
+  tab.type("Blower", "100")
+  wait_for_clock(tab, "0:20")
+  expect tab.texts(css(".advice.urgent")) == ["Beans are blowing out. Ease off the blower."]
+  expect becomes_true(20s, () => tab.texts(css("dd"))[3] == "0")
+  expect tab.texts(role(:timer)) == ["0:32"]
+  while not tab.is_visible("New batch") {
+    expect tab.texts(css(".advice:not(.urgent)")) == ["The batch is on its way to the tray."]
+    wait(250ms)
+  }
+
+  expect tab.texts(css(".score")) == ["0"]
+}
+
 test "the profile moves both sliders on the second, at any pace and through a pause" {
   set_time_limit(8m)
   tab = open_with_setup(twins_by_slow_start(none))

@@ -1,5 +1,6 @@
 import vectors { vec2 }
 import ./puffs { Kind }
+import ./chamber { Chamber }
 import ./report { Advice }
 import ./designs { Design }
 import ./board
@@ -266,4 +267,40 @@ test "a jet is only called sealed in once all of its mouth is walled over" {
   }
 
   expect report.advice(built) == :sealed_in
+}
+
+// The report at each step of a whole roast.
+fn reports_of(setup: Setup) -> List<Report> {
+  var world = World.new(1), reports = List<Report>()
+  while world.roaster.phase != :done {
+    reports.push(world.report())
+    world.step(setup)
+  }
+
+  reports
+}
+
+test "once the blower has emptied the chamber, the batch is said to be on its way to the tray" {
+  set_time_limit(2m)
+  setup = Setup { ..Setup.of(:fountain), blower: 100 }
+  reports = reports_of(setup).filter(report => report.phase == :roasting)
+  expect reports.first_where(report => report.seconds == 20)?.advice(setup.chamber) == :blowing_out
+
+  emptied = reports.filter(report => report.census.chamber == 0)
+  expect emptied.first()?.seconds == 32
+  for report in emptied {
+    advice = report.advice(setup.chamber)
+    expect advice.words == "The batch is on its way to the tray." and not advice.is_warning
+  }
+}
+
+test "a chamber with no walls is said to leak, and never to have beans lying still once it's empty" {
+  set_time_limit(2m)
+  var setup = Setup.of(:fountain)
+  setup.chamber = Chamber { jets: setup.chamber.jets }
+  reports = reports_of(setup)
+  expect reports.first_where(report => report.seconds == 1)?.advice(setup.chamber) == :leaking
+  expect not reports.any(
+    report => report.census.chamber == 0 and report.advice(setup.chamber) is :stalled | :lopsided
+  )
 }
