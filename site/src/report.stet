@@ -95,6 +95,17 @@ pub fn Report.advice(self, built: Chamber) -> Advice {
     @in_flue > 2 and @seconds >= 12 and @percent_circulating() < 60
   }
 
+  // No bean is said to lie still in an empty chamber, and no batch to have left one that has beans.
+  claim if result is :stalled | :lopsided { @census.chamber != 0 }
+  claim if result == :dropping { @phase == :dropping or @census.chamber == 0 }
+
+  // From 0:12 on, an empty chamber's batch is on its way, unless something else is wrong.
+  claim if @phase == :roasting and @seconds >= 12 and @census.chamber == 0 {
+    result is :dropping | :sealed_in
+      or (result == :leaking and @in_funnel > 1)
+      or (result == :scorching and @scorching > 0)
+  }
+
   many_lie_still = @seconds >= 12 and @percent_circulating() < 60
   match @phase {
     :loading => :loading
