@@ -107,15 +107,20 @@ pub fn Report.advice(self, built: Chamber) -> Advice {
   }
 
   many_lie_still = @seconds >= 12 and @percent_circulating() < 60
+  is_empty = @census.chamber == 0
   match @phase {
     :loading => :loading
     :dropping => :dropping
     :done => :done
     :roasting if sealing.sealed_jets(built).has(true) => :sealed_in
-    :roasting if @in_flue > 2 => if many_lie_still { :lopsided } else { :blowing_out }
+    :roasting if @in_flue > 2 and not many_lie_still => :blowing_out
+    :roasting if @in_flue > 2 and not is_empty => :lopsided
+
+    // The last bean out is still hot for one step.
+    :roasting if @in_flue > 2 => if @scorching > 0 { :scorching } else { :dropping }
     :roasting if @in_funnel > 1 => :leaking
     :roasting if @scorching > 0 => :scorching
-    :roasting if many_lie_still => :stalled
+    :roasting if many_lie_still => if is_empty { :dropping } else { :stalled }
     :roasting if @cracked > batch.size / 4 => :cracking
     :roasting => if @celsius >= 150 { :browning } else { :drying }
   }

@@ -304,3 +304,25 @@ test "a chamber with no walls is said to leak, and never to have beans lying sti
     report => report.census.chamber == 0 and report.advice(setup.chamber) is :stalled | :lopsided
   )
 }
+
+test "an empty chamber changes only the advice that beans lie still" {
+  built = Design.fountain.chamber()
+  start = Report { ..World.new(1).report(), phase: :roasting }
+  for (seconds, in_flue, in_funnel, scorching, with_one_bean, with_none) in [
+    (11, 0, 0, 0, Advice.drying, Advice.drying),
+    (11, 3, 0, 0, :blowing_out, :blowing_out),
+    (12, 0, 0, 0, :stalled, :dropping),
+    (12, 3, 0, 0, :lopsided, :dropping),
+    (12, 3, 2, 0, :lopsided, :dropping),
+    (12, 2, 2, 0, :leaking, :leaking),
+    (12, 2, 0, 1, :scorching, :scorching),
+
+    // No bean scorches without a warning.
+    (12, 3, 0, 1, :lopsided, :scorching),
+  ] {
+    var report = Report { ..start, seconds, in_flue, in_funnel, scorching }
+    expect report.advice(built) == with_none
+    report.census.chamber = 1
+    expect report.advice(built) == with_one_bean
+  }
+}
