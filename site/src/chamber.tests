@@ -26,3 +26,14 @@ test "a jet stays on the board wherever it's dragged" (x: F64, y: F64) {
   chamber = Chamber { jets: [Jet { column: 30, row: 40 }.moved_to(vec2(x, y))] }
   expect chamber.solids().count(solid => solid) == 10
 }
+
+test "two chambers are alike unless a wall's outline has moved, however little" {
+  var walled = Chamber {}
+  walled.draw(vec2(10.0, 20.0), vec2(30.0, 20.0))
+  var clicked = copy walled, shaved = copy walled
+  clicked.draw(vec2(30.0, 4.0), vec2(30.0, 4.0))
+  expect clicked != walled and clicked.is_like(walled) and walled.is_like(clicked)
+
+  shaved.erase(vec2(20.5, 22.9), vec2(20.5, 22.9))
+  expect shaved.solids() == walled.solids() and not shaved.is_like(walled)
+}

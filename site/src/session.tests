@@ -256,6 +256,14 @@ test "if nothing is kept yet, a knock keeps the tour's setup" {
   expect tab.texts(css(".log tbody td:nth-child(2)")) == ["75"]
 }
 
+test "a touring tab that slept through another's save still leaves that setup" {
+  (tab, other) = (open_tab("/"), json.encode(Setup.of(:wave)))
+  tab.store(:local, "setup", other, is_heard: false)
+  tab.click("Medium")
+  wait(100ms)
+  expect tab.stored(:local, "setup") == other
+}
+
 type Start = touring | by_hand | in_charge | taken_over
 
 // Opens Fountain afresh, with its sliders set in this way.
