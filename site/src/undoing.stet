@@ -1,4 +1,4 @@
-// The steps of Undo. Each one changes the chamber, and only a "Roast again" the profile too.
+// The steps of Undo. Each brings back a chamber, and only a "Roast again" a profile too.
 import extra/undo
 import ./chamber { Chamber }
 import ./profile { Profile }
