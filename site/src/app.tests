@@ -1,14 +1,15 @@
 import shading { vec2 }
-import test_tabs { becomes_true, BrowserTab, css, open_tab, role, wait }
+import test_tabs { BrowserTab, becomes_true, css, open_tab, role, wait }
+import ./driving { drag, open_roaster, pixel_of, skip_to_batch }
 import ./gesture { Tool }
+import ./looking {
+  color_at, color_of, colors_around, colors_in, count_along, develop, follow, is_chaff, is_copper,
+  is_enamel, is_halo, is_ink, is_linen, is_raw_bean, is_smoke, is_spark, is_steam, is_steel,
+  play_until,
+}
 import ./puffs { Puff }
 import ./roaster { Setup }
 import ./world { World }
-import ./looking {
-  color_of, colors_around, follow, is_halo, is_smoke, is_spark, play_until, color_at, colors_in,
-  count_along, develop, drag, is_chaff, is_copper, is_enamel, is_ink, is_linen, is_raw_bean,
-  is_steam, is_steel, open_roaster, pixel_of,
-}
 
 with test_tabs
 
@@ -467,12 +468,6 @@ test "a press that comes while the batch is falling leaves it to be scored" {
   expect tab.attribute("Dropping…", "aria-disabled") == "true"
   tab.press_in("Dropping…", "enter")
   expect tab.is_visible("Batch 1") and tab.is_focused("Dropping…")
-}
-
-// Drops the batch, and waits for the tour to start the one with this number.
-fn skip_to_batch(tab: BrowserTab, number: Int) {
-  tab.click("Drop the batch")
-  expect becomes_true(20s, () => tab.is_visible("Batch {number}"))
 }
 
 test "a jet's settings still show when the tour moves on to a chamber with fewer jets" {

@@ -2,10 +2,10 @@ import json
 import random
 import test_tabs { BrowserTab, becomes_true, css, open_tab, role }
 import ./cupping { Cupping }
-import ./looking {
-  drag, drop_and_score, kept_setup, open_roaster, press_on_entry, sliders, wait_for_clock,
+import ./driving {
+  drag, drop_and_score, kept_setup, listed_points, open_roaster, press_on_entry, sliders,
+  wait_for_clock,
 }
-import ./panels/planner { listed_points }
 import ./profile { Profile, slow_start }
 import ./record { Recipe, Record }
 

@@ -1,11 +1,9 @@
-import test_tabs { BrowserTab, css, role, wait }
-import ./looking {
-  drag, drop_and_score, kept_setup, open_roaster, open_with_setup, press_on_entry, sliders,
-  wait_for_clock, wait_for_score,
+import test_tabs { BrowserTab, css, wait }
+import ./driving {
+  corners_of, drag, drop_and_score, kept_setup, listed_points, open_roaster, open_with_setup,
+  press_on_entry, sliders, slow_start_points, wait_for_clock, wait_for_score,
 }
-import ./panels/charts { corners_of }
 import ./designs { Design }
-import ./panels/planner { listed_points, slow_start_points }
 import ./profile { profile_of }
 import ./roaster { Setup, twins_by_slow_start }
 

@@ -1,53 +1,9 @@
 // Helpers for the tests that look at the picture. Places are in the board's cells.
-import json
 import shading { Vec2 }
-import test_tabs { BrowserTab, TestColor, becomes_true, css, open_blank_tab, role, wait }
+import test_tabs { BrowserTab, TestColor, css, wait }
+import ./driving { drag, pixel_of }
 import ./roaster { Setup }
 import ./world { World }
-
-// Drawing is slow without a real GPU, so it's only turned on by `develop`.
-pub fn open_roaster(has_touch_screen: Bool = false, browser: Str = "tab") -> BrowserTab {
-  tab = open_blank_tab(browser: browser)
-  tab.add_gpu()
-  if has_touch_screen { tab.add_touch_screen() }
-  tab.resize(1100, 640)
-  tab.visit("/")
-  tab.set_gpu_drawing(false)
-  tab.set_frame_rate(15)
-  tab
-}
-
-// A browser that has kept this setup, so that it's the first batch that roasts in it.
-pub fn open_with_setup(setup: Setup) -> BrowserTab {
-  tab = open_roaster()
-  tab.store(:local, "setup", json.encode(setup))
-  tab.reload()
-  tab.set_gpu_drawing(false)
-  tab
-}
-
-pub fn sliders(tab: BrowserTab) -> List<Text> { tab.texts(css("[aria-label=Roaster] output")) }
-
-pub fn wait_for_clock(tab: BrowserTab, time: Str) {
-  expect becomes_true(2m, () => tab.texts(role(:timer)) == [time])
-}
-
-pub fn wait_for_score(tab: BrowserTab) {
-  expect becomes_true(2m, () => tab.is_visible("New batch"))
-}
-
-pub fn drop_and_score(tab: BrowserTab) {
-  tab.click("Drop the batch")
-  wait_for_score(tab)
-}
-
-pub fn press_on_entry(tab: BrowserTab, number: Int, button: Str) {
-  tab.click(css("[aria-label='Entry for batch {number}'] button", text: button))
-}
-
-pub fn kept_setup(tab: BrowserTab) -> Setup {
-  json.decode<Setup>(tab.stored(:local, "setup") else "")
-}
 
 // Lets two frames be drawn.
 pub fn develop(tab: BrowserTab) {
@@ -90,26 +46,9 @@ pub fn colors_around(tab: BrowserTab, middle: Vec2, radius: F32) -> List<TestCol
 
 pub fn color_of(tab: BrowserTab, at: Vec2) -> TestColor { color_at(tab, F64(at.x), F64(at.y)) }
 
-// This is worked out apart from the page's own camera, so that a mistake in that one shows.
-pub fn pixel_of(tab: BrowserTab, x: F64, y: F64) -> (F64, F64) {
-  canvas = tab.bounding_box(css("canvas"))
-  scale = min(canvas.width / 73.0, canvas.height / 82.0)
-  (canvas.width / 2.0 + (x - 31.0) * scale, canvas.height / 2.0 + (y - 34.5) * scale)
-}
-
 pub fn color_at(tab: BrowserTab, x: F64, y: F64) -> TestColor {
   (across, down) = pixel_of(tab, x, y)
   tab.color_at(css("canvas"), across, down)
-}
-
-pub fn drag(tab: BrowserTab, path: [(F64, F64)]) {
-  for k, (x, y) in path {
-    (across, down) = pixel_of(tab, x, y)
-    tab.point_at(css("canvas"), across, down)
-    if k == 0 { tab.pointer_down() }
-  }
-
-  tab.pointer_up()
 }
 
 // The colors at a grid of points, which has this many on a side.

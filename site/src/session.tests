@@ -1,10 +1,10 @@
 import json
 import test_tabs { BrowserTab, becomes_true, css, open_blank_tab, open_tab, role, wait }
-import ./looking {
-  color_at, develop, drag, drop_and_score, is_steel, kept_setup, open_roaster, open_with_setup,
-  sliders, wait_for_clock, wait_for_score,
+import ./driving {
+  drag, drop_and_score, enter, kept_setup, listed_points, open_roaster, open_with_setup, sliders,
+  wait_for_clock, wait_for_score,
 }
-import ./panels/planner { enter, listed_points }
+import ./looking { color_at, develop, is_steel }
 import ./profile { profile_of }
 import ./roaster { twins_by_slow_start }
 

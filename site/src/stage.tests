@@ -1,8 +1,9 @@
 import json
 import test_tabs { BrowserTab, css, wait }
 import ./chamber
+import ./driving { drag, open_roaster }
 import ./gesture { Tool }
-import ./looking { color_at, develop, drag, is_enamel, is_steel, open_roaster }
+import ./looking { color_at, develop, is_enamel, is_steel }
 import ./roaster { Setup }
 
 with test_tabs

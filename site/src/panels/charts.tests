@@ -1,31 +1,12 @@
 import test_tabs { BrowserTab, becomes_true, css }
-import ../looking { open_with_setup, sliders, wait_for_clock }
+import ../driving {
+  corners_of, listed_points, nearest, number_in, open_with_setup, pace_of_axis, sliders,
+  slow_start_points, wait_for_clock,
+}
 import ../profile { profile_of }
 import ../roaster { Setup, twins_by_slow_start }
-import ./planner { listed_points, slow_start_points }
 
 with test_tabs
-
-fn number_in(tab: BrowserTab, selector: Str, attribute: Str) -> F64 {
-  tab.attribute(css(selector), attribute)?.to_float() else panic("there's no such number")
-}
-
-// How many seconds there are to each unit across, as someone would read it off the axis.
-fn pace_of_axis(tab: BrowserTab) -> F64 {
-  tick = timing.parse(tab.texts(css(".axis text"))[1]) else panic("it's a time")
-  F64(tick) / number_in(tab, ".axis line:nth-of-type(2)", "x1")
-}
-
-fn nearest(number: F64) -> Int { number.round().to_int_clamped() }
-
-// The time and the height of each of a line's corners.
-pub fn corners_of(tab: BrowserTab, line: Str) -> List<(Int, F64)> {
-  (pace, pairs) = (pace_of_axis(tab), tab.attribute(css(line), "points") else "")
-  pairs.words().list().map(pair => {
-    (x, y) = pair.cut(',')
-    (nearest((x.to_float() else panic("no x")) * pace), y?.to_float() else panic("no y"))
-  })
-}
 
 // What a strip's line says, by the strip's own scale: where each value begins, and where it ends.
 fn read_strip(tab: BrowserTab, strip: Str, line: Str) -> (List<(Int, Int)>, Int) {

@@ -1,7 +1,6 @@
 import test_tabs { BrowserTab, becomes_true, css, role, wait }
-import ../looking {
-  drag, follow, open_roaster, open_with_setup, play_until, sliders, wait_for_clock,
-}
+import ../driving { drag, open_roaster, open_with_setup, sliders, wait_for_clock }
+import ../looking { follow, play_until }
 import ../roaster { Setup, twins_by_slow_start }
 import ../world { World }
 

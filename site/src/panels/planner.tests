@@ -1,14 +1,7 @@
 import test_tabs { BrowserTab, css, open_tab, wait }
-import ../looking { sliders }
+import ../driving { enter, listed_points, sliders, slow_start_points }
 
 with test_tabs
-
-pub fn listed_points(tab: BrowserTab) -> List<Text> { tab.texts(css(".point")) }
-
-pub fn enter(tab: BrowserTab, field: Str, text: Str) {
-  tab.type(field, text)
-  tab.press("enter")
-}
 
 pub fn enter_slow_start(tab: BrowserTab) {
   enter(tab, "Blower of the point", "60")
@@ -19,8 +12,6 @@ pub fn enter_slow_start(tab: BrowserTab) {
   enter(tab, "Blower of the point", "54")
   enter(tab, "Heat of the point", "240")
 }
-
-pub const slow_start_points: List<Text> = ["0:00 60% 180 °C", "1:00 58% 180 °C", "1:20 54% 240 °C"]
 
 test "a profile can be typed in, which ends the tour and outlasts a reload" {
   tab = open_tab("/")
