@@ -1,6 +1,8 @@
 import shading { vec2 }
 import test_tabs { BrowserTab, becomes_true, css, open_tab, role, wait }
-import ./driving { drag, open_roaster, pixel_of, skip_to_batch }
+import ./driving {
+  drag, drop_and_score, figures, open_roaster, pixel_of, reload, skip_to_batch, sliders,
+}
 import ./gesture { Tool }
 import ./looking {
   color_at, color_of, colors_around, colors_in, count_along, develop, follow, is_chaff, is_copper,
@@ -86,11 +88,11 @@ test "the sliders show their settings, and a design brings its own" {
   tab = open_roaster()
   tab.type("Blower", "35")
   tab.type("Heat", "320")
-  expect tab.texts(css("[aria-label=Roaster] output")) == ["35%", "320 °C"]
+  expect sliders(tab) == ["35%", "320 °C"]
 
   tab.click("Twins")
   develop(tab)
-  expect tab.texts(css("[aria-label=Roaster] output")) == ["57%", "265 °C"]
+  expect sliders(tab) == ["57%", "265 °C"]
   expect is_steel(color_at(tab, 8.0, 27.0)) and is_enamel(color_at(tab, 11.5, 25.0))
 }
 
@@ -101,13 +103,17 @@ test "a browser with no GPU is told so" {
 test "the readout follows the batch, and its clock can be paused or hurried" {
   set_time_limit(4m)
   tab = open_roaster()
-  expect tab.texts(css("dd")) == ["20 °C", "0%", "0%", "0", "480", "0", "–", "0"]
+  expect figures(tab) == [
+    "Beans at 20 °C", "Circulating 0%", "Lighter by 0%", "In chamber 0", "In chute 480",
+    "On tray 0", "First crack –", "Scorched 0",
+  ]
   expect tab.texts(role(:status)).has("Green beans are pouring in.")
 
   wait(6200ms)
   expect tab.texts(role(:timer)) == ["0:03"]
   expect tab.attribute(css("polyline.middle"), "points")?.starts_with("0.0,168.0 3.5,") == true
-  expect tab.texts(css("dd"))[3..] == ["480", "0", "0", "–", "0"]
+  expect figures(tab)[3..]
+    == ["In chamber 480", "In chute 0", "On tray 0", "First crack –", "Scorched 0"]
 
   tab.click("Pause")
   wait(3s)
@@ -306,8 +312,7 @@ test "a followed bean leaves a trail along its path" {
 test "left alone, the page moves on to the next chamber, but not once the player has taken over" {
   set_time_limit(4m)
   tab = open_roaster()
-  tab.click("Drop the batch")
-  expect becomes_true(20s, () => tab.is_visible("Batch 2"))
+  skip_to_batch(tab, 2)
   expect tab.value("Blower") == "57"
 
   tab.type("Heat", "300")
@@ -319,10 +324,7 @@ test "left alone, the page moves on to the next chamber, but not once the player
 test "the tour gives up on a roast after 80 seconds, and starts again from the first chamber" {
   set_time_limit(15m)
   tab = open_roaster()
-  for number in 2..=6 {
-    tab.click("Drop the batch")
-    expect becomes_true(20s, () => tab.is_visible("Batch {number}"))
-  }
+  for number in 2..=6 { skip_to_batch(tab, number) }
 
   // This is Bucket, whose middle bean never gets to a medium roast.
   expect tab.value("Blower") == "70"
@@ -387,7 +389,8 @@ test "a roast outlasts the loss of the GPU" {
   wait(2500ms)
   develop(tab)
   expect count_along(tab, (26.0, 38.0), (35.0, 38.0), is_raw_bean) >= 4
-  expect tab.texts(css("dd"))[3..] == ["480", "0", "0", "–", "0"]
+  expect figures(tab)[3..]
+    == ["In chamber 480", "In chute 0", "On tray 0", "First crack –", "Scorched 0"]
 }
 
 test "a second finger doesn't disturb the wall that the first is drawing" {
@@ -441,8 +444,8 @@ test "on any phone, the advice and then the score are in view with the machine a
     expect_roast_in_view(tab, width, height)
   }
 
-  tab.click("Drop the batch")
-  expect becomes_true(10s, () => tab.count(css(".advice .score")) == 1)
+  drop_and_score(tab, within: 10s)
+  expect tab.count(css(".advice .score")) == 1
   tab.scroll_by(css("html"), 0.0, -2000.0)
   for (width, height) in phones {
     tab.resize(width, height)
@@ -540,8 +543,7 @@ test "a wall that the player drew is still there after a reload, and no tour rep
   set_time_limit(4m)
   tab = open_roaster()
   drag(tab, [(4.0, 30.0), (4.0, 48.0)])
-  tab.reload()
-  tab.set_gpu_drawing(false)
+  reload(tab)
   tab.click("Drop the batch")
   wait(18s)
   develop(tab)

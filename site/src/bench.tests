@@ -115,11 +115,11 @@ test "a reload brings back all that the player has set" (
   goal = if is_by_hand { "By hand" } else { "Dark" }
   tab.click(goal)
   for change in edits { _ = make(tab, change) }
-  before = (knobs(tab), tab.texts(css("[aria-label=Roaster] output")))
+  before = (knobs(tab), sliders(tab))
 
   tab.reload()
   tab.click("Jets")
-  expect (knobs(tab), tab.texts(css("[aria-label=Roaster] output"))) == before
+  expect (knobs(tab), sliders(tab)) == before
   expect tab.attribute(goal, "aria-pressed") == "true"
 }
 

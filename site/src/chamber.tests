@@ -1,4 +1,4 @@
-fn is_wall(chamber: Chamber, column: Int, row: Int) -> Bool {
+pub fn is_wall(chamber: Chamber, column: Int, row: Int) -> Bool {
   chamber.solids()[board.cell_at(column, row)]
 }
 

@@ -7,7 +7,7 @@ import ./timing
 
 // ## Opening it
 
-// Drawing is slow without a real GPU, so it's only turned on by `develop`.
+// Drawing is slow without a real GPU, so it's only turned on by `looking.develop`.
 pub fn open_roaster(has_touch_screen: Bool = false, browser: Str = "tab") -> BrowserTab {
   tab = open_blank_tab(browser: browser)
   tab.add_gpu()
@@ -23,9 +23,14 @@ pub fn open_roaster(has_touch_screen: Bool = false, browser: Str = "tab") -> Bro
 pub fn open_with_setup(setup: Setup) -> BrowserTab {
   tab = open_roaster()
   tab.store(:local, "setup", json.encode(setup))
+  reload(tab)
+  tab
+}
+
+// A reload turns drawing back on, so this turns it off again.
+pub fn reload(tab: BrowserTab) {
   tab.reload()
   tab.set_gpu_drawing(false)
-  tab
 }
 
 // ## Waiting
@@ -34,13 +39,13 @@ pub fn wait_for_clock(tab: BrowserTab, time: Str) {
   expect becomes_true(2m, () => tab.texts(role(:timer)) == [time])
 }
 
-pub fn wait_for_score(tab: BrowserTab) {
-  expect becomes_true(2m, () => tab.is_visible("New batch"))
+pub fn wait_for_score(tab: BrowserTab, within: Duration = 2m) {
+  expect becomes_true(within, () => tab.is_visible("New batch"))
 }
 
-pub fn drop_and_score(tab: BrowserTab) {
+pub fn drop_and_score(tab: BrowserTab, within: Duration = 2m) {
   tab.click("Drop the batch")
-  wait_for_score(tab)
+  wait_for_score(tab, within: within)
 }
 
 // Drops the batch, and waits for the tour to start the one with this number.
@@ -81,6 +86,17 @@ pub fn drag(tab: BrowserTab, path: [(F64, F64)]) {
 // ## Reading it
 
 pub fn sliders(tab: BrowserTab) -> List<Text> { tab.texts(css("[aria-label=Roaster] output")) }
+
+// The figure that the readout gives under this label.
+pub fn figure(tab: BrowserTab, label: Str) -> Text {
+  k = tab.texts(css(".figures dt")).find(label) else panic("there's no such figure")
+  tab.texts(css(".figures dd"))[k]
+}
+
+// All of them, in order, each after its label.
+pub fn figures(tab: BrowserTab) -> List<Text> {
+  tab.texts(css(".figures dt")).map(label => "{label} {figure(tab, label)}")
+}
 
 pub fn kept_setup(tab: BrowserTab) -> Setup {
   json.decode<Setup>(tab.stored(:local, "setup") else "")

@@ -1,12 +1,8 @@
-import ./board
+import ./chamber { is_wall }
 
 fn stroke(edit built: Chamber, tool: Tool, path: [(F64, F64)], is_mirrored: Bool = false) {
   var gesture = Gesture.begin(tool, vec2(path[0].0, path[0].1), edit built) else return
   for (x, y) in path { gesture.drag(vec2(x, y), is_mirrored, edit built) }
-}
-
-fn is_wall(built: Chamber, column: Int, row: Int) -> Bool {
-  built.solids()[board.cell_at(column, row)]
 }
 
 const corner = [(10.0, 10.0), (10.0, 30.0), (20.0, 30.0)]

@@ -1,9 +1,9 @@
 import test_tabs { BrowserTab, css, wait }
+import ./designs { Design }
 import ./driving {
   corners_of, drag, drop_and_score, kept_setup, listed_points, open_roaster, open_with_setup,
-  press_on_entry, sliders, slow_start_points, wait_for_clock, wait_for_score,
+  press_on_entry, reload, sliders, slow_start_points, wait_for_clock, wait_for_score,
 }
-import ./designs { Design }
 import ./profile { profile_of }
 import ./roaster { Setup, twins_by_slow_start }
 
@@ -40,8 +40,7 @@ test "a batch is logged once, never changes, and is followed by the next number 
   wait(2s)
   expect numbers(tab) == ["1"] and newest(tab) == entry
 
-  tab.reload()
-  tab.set_gpu_drawing(false)
+  reload(tab)
   expect numbers(tab) == ["1"] and newest(tab) == entry and tab.is_visible("Batch 2")
   wait_for_clock(tab, "0:01")
 }
@@ -123,8 +122,7 @@ test "two tabs that finish a batch at the same moment each log it, and both entr
   expect grades.sorted() == ["Dark", "Light"]
   for tab in tabs {
     expect tab.texts(css(".log tbody td:nth-child(3)")) == grades and tab.is_visible("Batch 1")
-    tab.reload()
-    tab.set_gpu_drawing(false)
+    reload(tab)
     expect tab.texts(css(".log tbody td:nth-child(3)")) == grades and tab.is_visible("Batch 2")
   }
 }
@@ -232,8 +230,7 @@ test "a roast is repeated as it was when its pour ended, whatever came before or
   }
 
   wait_for_score(tab)
-  tab.reload()
-  tab.set_gpu_drawing(false)
+  reload(tab)
   press_on_entry(tab, 1, "Roast again")
   expect kept_setup(tab) == poured and tab.is_visible("Resume profile") == is_taken_over
   expect sliders(tab) == ["60%", if is_taken_over { "300 °C" } else { "180 °C" }]

@@ -1,8 +1,8 @@
 import json
 import test_tabs { BrowserTab, becomes_true, css, open_blank_tab, open_tab, role, wait }
 import ./driving {
-  drag, drop_and_score, enter, kept_setup, listed_points, open_roaster, open_with_setup, sliders,
-  wait_for_clock, wait_for_score,
+  drag, drop_and_score, enter, figure, kept_setup, listed_points, open_roaster, open_with_setup,
+  reload, sliders, wait_for_clock, wait_for_score,
 }
 import ./looking { color_at, develop, is_steel }
 import ./profile { profile_of }
@@ -10,30 +10,28 @@ import ./roaster { twins_by_slow_start }
 
 with test_tabs
 
-fn scorched_figure(tab: BrowserTab) -> List<Text> { tab.texts(css(".figures > :last-child > *")) }
-
 test "a scorched batch is called so, and its scorched beans are counted until there's a new one" {
   set_time_limit(8m)
   tab = open_with_setup(Setup { ..Setup.of(:twins), blower: 54, celsius: 300 })
-  expect scorched_figure(tab) == ["Scorched", "0"]
-  expect becomes_true(60s, () => scorched_figure(tab) != ["Scorched", "0"])
+  expect figure(tab, "Scorched") == "0"
+  expect becomes_true(60s, () => figure(tab, "Scorched") != "0")
   expect tab.is_visible("Drop the batch")
 
-  expect becomes_true(30s, () => tab.is_visible("New batch"))
-  expect scorched_figure(tab) == ["Scorched", "291"]
+  wait_for_score(tab, within: 30s)
+  expect figure(tab, "Scorched") == "291"
   expect tab.texts(css(".advice > *"))[..2] == ["74", "Scorched. Too many beans got too hot."]
 
   tab.click("New batch")
-  expect scorched_figure(tab) == ["Scorched", "0"]
+  expect figure(tab, "Scorched") == "0"
 }
 
 test "the opening roast is a good cup, with no bean scorched and each grade labelled" {
   set_time_limit(8m)
   tab = open_roaster()
-  expect becomes_true(80s, () => tab.is_visible("New batch"))
+  wait_for_score(tab, within: 80s)
   expect tab.texts(css(".advice > *"))[..2] == ["75", "A good cup, with a few stragglers."]
-  expect scorched_figure(tab) == ["Scorched", "0"]
-  expect tab.texts(css(".figures > :nth-last-child(2) > *")) == ["First crack", "0:37"]
+  expect figure(tab, "Scorched") == "0"
+  expect figure(tab, "First crack") == "0:37"
 
   for (width, height) in [(1280, 800), (390, 800), (390, 664), (390, 560)] {
     tab.resize(width, height)
@@ -73,7 +71,7 @@ test "beside an empty chamber, the advice is that the batch is on its way to the
   tab.type("Blower", "100")
   wait_for_clock(tab, "0:20")
   expect tab.texts(css(".advice.urgent")) == ["Beans are blowing out. Ease off the blower."]
-  expect becomes_true(20s, () => tab.texts(css("dd"))[3] == "0")
+  expect becomes_true(20s, () => figure(tab, "In chamber") == "0")
   expect tab.texts(role(:timer)) == ["0:32"]
   while not tab.is_visible("New batch") {
     expect tab.texts(css(".advice:not(.urgent)")) == ["The batch is on its way to the tray."]
@@ -127,8 +125,7 @@ test "moving either slider takes over both, until the profile is resumed or a ne
   wait_for_clock(tab, "0:05")
   expect sliders(tab) == ["30%", "200 °C"]
 
-  tab.click("Drop the batch")
-  expect becomes_true(10s, () => tab.is_visible("New batch"))
+  drop_and_score(tab, within: 10s)
   tab.click("New batch")
   expect sliders(tab) == ["60%", "180 °C"]
 
@@ -159,8 +156,7 @@ test "a running profile doesn't replace the setup that was changed in another ta
   other = json.encode(Setup.of(:wave))
   tab.store(:local, "setup", other)
   wait_for_clock(tab, "0:02")
-  tab.click("Drop the batch")
-  expect becomes_true(10s, () => tab.is_visible("New batch"))
+  drop_and_score(tab, within: 10s)
   tab.click("New batch")
   expect tab.stored(:local, "setup") == other
 }
@@ -249,8 +245,7 @@ test "if nothing is kept yet, a knock keeps the tour's setup" {
   tab = open_roaster()
   wait_for_clock(tab, "0:02")
   tab.click("Knock")
-  tab.reload()
-  tab.set_gpu_drawing(false)
+  reload(tab)
   expect sliders(tab) == ["80%", "270 °C"] and kept_setup(tab) == Setup.of(:fountain)
   wait_for_score(tab)
   expect tab.texts(css(".log tbody td:nth-child(2)")) == ["75"]
@@ -275,8 +270,7 @@ fn start_as(tab: BrowserTab, start: Start) {
   }
 
   tab.store(:local, "setup", kept.map(setup => json.encode(setup)))
-  tab.reload()
-  tab.set_gpu_drawing(false)
+  reload(tab)
   if start == :taken_over { tab.type("Heat", "300") }
 }
 

@@ -1,6 +1,6 @@
 import test_tabs { BrowserTab, becomes_true, css }
 import ../driving {
-  corners_of, listed_points, nearest, number_in, open_with_setup, pace_of_axis, sliders,
+  corners_of, figure, listed_points, nearest, number_in, open_with_setup, pace_of_axis, sliders,
   slow_start_points, wait_for_clock,
 }
 import ../profile { profile_of }
@@ -52,7 +52,7 @@ test "the chart shows what was really used, the profile still to come, and first
   tab.click("Drop the batch")
   crack = timing.text(nearest(number_in(tab, ".crack line", "x1") * pace_of_axis(tab)))
   expect tab.texts(css(".crack text")) == ["First crack at {crack}"]
-  expect tab.texts(css(".figures > :nth-last-child(2) dd")) == [crack]
+  expect figure(tab, "First crack") == crack
   expect read_strip(tab, ".heat", ".used").0[..3] == [(0, 180), (20, 170), (67, 200)]
   expect tab.count(css(".coming")) == 0
   expect becomes_true(10s, () => tab.is_visible("Changed by hand"))

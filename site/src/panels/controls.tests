@@ -1,5 +1,5 @@
 import test_tabs { BrowserTab, becomes_true, css, role, wait }
-import ../driving { drag, open_roaster, open_with_setup, sliders, wait_for_clock }
+import ../driving { drag, open_roaster, open_with_setup, sliders, wait_for_clock, wait_for_score }
 import ../looking { follow, play_until }
 import ../roaster { Setup, twins_by_slow_start }
 import ../world { World }
@@ -64,7 +64,7 @@ test "a press in the pour, a pause or the drop, or with the batch on the tray, d
   drag(tab, [(3.0, 10.0)])
   tab.click("Drop the batch")
   expect_no_knock(tab)
-  expect becomes_true(10s, () => tab.is_visible("New batch"))
+  wait_for_score(tab, within: 10s)
   expect_no_knock(tab)
   expect becomes_true(11s, () => tab.is_visible("Batch 2"))
 }
