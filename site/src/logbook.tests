@@ -1,7 +1,8 @@
 import test_tabs { BrowserTab, css, wait }
+import ./deeds { Deed, act }
 import ./designs { Design }
 import ./driving {
-  corners_of, drag, drop_and_score, kept_setup, listed_points, open_roaster, open_with_setup,
+  corners_of, drop_and_score, kept_setup, listed_points, open_roaster, open_with_setup,
   press_on_entry, reload, sliders, slow_start_points, wait_for_clock, wait_for_score,
 }
 import ./profile { profile_of }
@@ -68,24 +69,22 @@ test "neither the tour's batches nor one that's replaced is logged" {
   expect numbers(tab) == ["3"]
 }
 
-fn change(tab: BrowserTab, what: Str) {
-  match what {
-    "wall" => drag(tab, [(4.0, 30.0), (4.0, 48.0)])
-    "Blower" | "Heat" | "Valve" => tab.type(what, "{(tab.value(what).to_int() else 0) - 5}")
-    else => tab.click(what)
-  }
-}
-
 fn is_changed_by_hand(tab: BrowserTab) -> Bool { newest(tab)[3].ends_with("Changed by hand") }
 
 test "an entry says it was changed by hand just for a change between the pour's end and the drop" {
   set_time_limit(10m)
   tab = open_roaster()
-  changes = ["wall", "Blower", "Heat", "Valve", "Dark", "Add point", "Use profile"]
-  for what in changes {
-    tab.click(if what == "Valve" { "Jets" } else { "Draw" })
+  for deed in [
+    Deed.draw_a_wall,
+    :move_the_blower,
+    :move_the_heat,
+    :turn_a_valve,
+    :choose_a_goal,
+    :add_a_point,
+    :switch_the_profile,
+  ] {
     wait_for_clock(tab, "0:01")
-    change(tab, what)
+    act(tab, deed)
     drop_and_score(tab)
     expect is_changed_by_hand(tab)
     tab.click("New batch")
@@ -104,7 +103,7 @@ test "an entry says it was changed by hand just for a change between the pour's 
     tab.click(button)
   }
 
-  change(tab, "Heat")
+  act(tab, :move_the_heat)
   wait_for_score(tab)
   expect numbers(tab).size == 9 and not is_changed_by_hand(tab)
 }
@@ -219,14 +218,20 @@ test "a roast is repeated as it was when its pour ended, whatever came before or
   set_time_limit(4m)
   is_taken_over = each(false, true)
   tab = open_with_setup(twins_by_slow_start(:dark))
-  change(tab, "wall")
+  act(tab, :draw_a_wall)
   tab.click("Light")
   if is_taken_over { tab.type("Heat", "300") }
   poured = kept_setup(tab)
 
   wait_for_clock(tab, "0:01")
-  for what in ["Clear the walls", "Blower", "Medium", "Add point", "Use profile"] {
-    change(tab, what)
+  for deed in [
+    Deed.clear_the_walls,
+    :move_the_blower,
+    :choose_a_goal,
+    :add_a_point,
+    :switch_the_profile,
+  ] {
+    act(tab, deed)
   }
 
   wait_for_score(tab)
