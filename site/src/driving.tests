@@ -61,6 +61,14 @@ pub fn enter(tab: BrowserTab, field: Str, text: Str) {
   tab.press("enter")
 }
 
+// Gives the page too little air and too much heat, and returns the same setup.
+pub fn smother(tab: BrowserTab) -> Setup {
+  tab.type("Heat", "350")
+  tab.type("Blower", "45")
+  tab.click("By hand")
+  Setup { ..Setup.of(:fountain), blower: 45, celsius: 350, goal: none }
+}
+
 pub fn press_on_entry(tab: BrowserTab, number: Int, button: Str) {
   tab.click(css("[aria-label='Entry for batch {number}'] button", text: button))
 }
