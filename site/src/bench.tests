@@ -29,6 +29,20 @@ test "undo takes back the last jet's setting, and leaves the other jet's" {
   expect tab.value("Valve") == "30"
 }
 
+test "undoing in the middle of a drag lets go of the jet" {
+  set_time_limit(4m)
+  tab = open_roaster()
+  tab.click("Jets")
+  tab.point_at(css("canvas"), 100.0, 300.0)
+  tab.pointer_down()
+  expect tab.count(css(".handle")) == 2
+
+  tab.press("ctrl+z")
+  tab.point_at(css("canvas"), 120.0, 320.0)
+  tab.pointer_up()
+  expect tab.count(css(".handle")) == 1
+}
+
 type Edit = valve(chamber.Percent) | aim(chamber.Aim) | next_jet | remove_jet | design(Design)
 type Edits = List<Edit> where it.size <= 10
 

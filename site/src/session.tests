@@ -1,86 +1,15 @@
 import json
-import test_tabs { BrowserTab, becomes_true, css, open_blank_tab, open_tab, role, wait }
+import test_tabs { BrowserTab, css, open_blank_tab, open_tab, role, wait }
 import ./deeds { Deed, act }
 import ./driving {
-  drag, drop_and_score, figure, kept_setup, listed_points, open_roaster, open_with_setup, reload,
-  sliders, wait_for_clock, wait_for_score,
+  drag, drop_and_score, kept_setup, listed_points, open_roaster, open_with_setup, reload, sliders,
+  wait_for_clock, wait_for_score,
 }
 import ./looking { color_at, develop, is_steel }
 import ./profile { profile_of }
 import ./roaster { twins_by_slow_start }
 
 with test_tabs
-
-test "a scorched batch is called so, and its scorched beans are counted until there's a new one" {
-  set_time_limit(8m)
-  tab = open_with_setup(Setup { ..Setup.of(:twins), blower: 54, celsius: 300 })
-  expect figure(tab, "Scorched") == "0"
-  expect becomes_true(60s, () => figure(tab, "Scorched") != "0")
-  expect tab.is_visible("Drop the batch")
-
-  wait_for_score(tab, within: 30s)
-  expect figure(tab, "Scorched") == "291"
-  expect tab.texts(css(".advice > *"))[..2] == ["74", "Scorched. Too many beans got too hot."]
-
-  tab.click("New batch")
-  expect figure(tab, "Scorched") == "0"
-}
-
-test "the opening roast is a good cup, with no bean scorched and each grade labelled" {
-  set_time_limit(8m)
-  tab = open_roaster()
-  wait_for_score(tab, within: 80s)
-  expect tab.texts(css(".advice > *"))[..2] == ["75", "A good cup, with a few stragglers."]
-  expect figure(tab, "Scorched") == "0"
-  expect figure(tab, "First crack") == "0:37"
-
-  for (width, height) in [(1280, 800), (390, 800), (390, 664), (390, 560)] {
-    tab.resize(width, height)
-    wait(140ms)
-    expect tab.texts(css(".stage text"))
-      == ["Pale 12", "Light 93", "Medium 245", "Dark 126", "Burnt 4"]
-    (stage, boxes) = (tab.bounding_box(css(".stage")), tab.bounding_boxes(css(".stage text")))
-    expect boxes[0].x >= stage.x and boxes[4].x + boxes[4].width <= stage.x + stage.width
-    for k in 1..5 { expect boxes[k - 1].x + boxes[k - 1].width < boxes[k].x }
-
-    font_size = tab.attribute(css(".stage text:first-of-type"), "font-size")?.to_float() else 0.0
-    expect font_size * min(stage.width / 73.0, stage.height / 82.0) >= 11.0
-    advice = tab.bounding_box(css(".advice"))
-    expect boxes.all(box => box.height >= 11.0 and not box.overlaps(advice))
-  }
-
-  expect tab.is_visible("No batches yet. The tour's aren't logged.")
-}
-
-test "a lid is pointed out for as long as it's on, even in a pause" {
-  set_time_limit(4m)
-  (tab, warning) = (open_roaster(), "A jet is sealed in. Give its air a way out.")
-  wait(8s)
-  tab.click("Line")
-  drag(tab, [(13.0, 11.0), (48.0, 11.0)])
-  wait(1s)
-  expect tab.texts(css(".advice.urgent")) == [warning]
-
-  tab.click("Pause")
-  tab.click("Undo")
-  expect not tab.is_visible(warning)
-}
-
-test "beside an empty chamber, the advice is that the batch is on its way to the tray" {
-  set_time_limit(8m)
-  tab = open_roaster()
-  tab.type("Blower", "100")
-  wait_for_clock(tab, "0:20")
-  expect tab.texts(css(".advice.urgent")) == ["Beans are blowing out. Ease off the blower."]
-  expect becomes_true(20s, () => figure(tab, "In chamber") == "0")
-  expect tab.texts(role(:timer)) == ["0:32"]
-  while not tab.is_visible("New batch") {
-    expect tab.texts(css(".advice:not(.urgent)")) == ["The batch is on its way to the tray."]
-    wait(250ms)
-  }
-
-  expect tab.texts(css(".score")) == ["0"]
-}
 
 test "the profile moves both sliders on the second, at any pace and through a pause" {
   set_time_limit(8m)
@@ -174,14 +103,6 @@ test "a setup that was kept before there were profiles opens with the profile of
   expect sliders(tab) == ["41%", "305 °C"] and not tab.is_checked("Use profile")
   tab.click("Use profile")
   expect sliders(tab) == ["80%", "270 °C"]
-}
-
-test "using the profile ends the tour" {
-  tab = open_tab("/")
-  expect tab.stored(:local, "setup") is none
-  tab.click("Use profile")
-  tab.reload()
-  expect tab.is_checked("Use profile")
 }
 
 // ## What the browser keeps

@@ -1,10 +1,45 @@
-import test_tabs { BrowserTab, becomes_true, css, role, wait }
+import test_tabs { BrowserTab, becomes_true, css, open_tab, role, wait }
 import ../driving { drag, open_roaster, open_with_setup, sliders, wait_for_clock, wait_for_score }
-import ../looking { follow, play_until }
+import ../looking { color_at, develop, follow, is_enamel, is_steel, play_until }
 import ../roaster { Setup, twins_by_slow_start }
 import ../world { World }
 
 with test_tabs
+
+test "the sliders show their settings, and a design brings its own" {
+  set_time_limit(4m)
+  tab = open_roaster()
+  tab.type("Blower", "35")
+  tab.type("Heat", "320")
+  expect sliders(tab) == ["35%", "320 °C"]
+
+  tab.click("Twins")
+  develop(tab)
+  expect sliders(tab) == ["57%", "265 °C"]
+  expect is_steel(color_at(tab, 8.0, 27.0)) and is_enamel(color_at(tab, 11.5, 25.0))
+}
+
+test "a double click on the main button counts as one press" {
+  set_time_limit(4m)
+  tab = open_roaster()
+  wait(3s)
+  tab.double_click(css("button.primary"))
+  wait(6s)
+  expect tab.is_visible("Batch 1") and tab.count(css(".score")) == 1
+
+  tab.double_click(css("button.primary"))
+  expect tab.is_visible("Batch 2") and tab.is_visible("Green beans are pouring in.")
+}
+
+test "a press that comes while the batch is falling leaves it to be scored" {
+  tab = open_tab("/")
+  tab.click("Drop the batch")
+  expect tab.attribute("Dropping…", "aria-disabled") == "true"
+  tab.press_in("Dropping…", "enter")
+  expect tab.is_visible("Batch 1") and tab.is_focused("Dropping…")
+}
+
+// ## Knock
 
 fn is_available(tab: BrowserTab) -> Bool { tab.attribute("Knock", "aria-disabled") == "false" }
 fn is_touring(tab: BrowserTab) -> Bool { tab.stored(:local, "setup") is none }
