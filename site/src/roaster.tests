@@ -1,4 +1,3 @@
-import random
 import vectors { vec2 }
 import ./cupping { Cupping }
 import ./profile { profile_of, slow_start }
@@ -9,10 +8,15 @@ fn run(edit roaster: Roaster, setup: Setup, seconds: Int) {
   }
 }
 
-fn roast(setup: Setup, seconds: Int) -> Roaster {
+pub fn roast(setup: Setup, seconds: Int) -> Roaster {
   var roaster = Roaster.new(1)
   run(edit roaster, setup, seconds)
   roaster
+}
+
+// One step's air, with the fan at full speed and no beans in the chamber.
+pub fn air_after_one_blast(setup: Setup) -> Air {
+  Roaster { ..Roaster.new(1), phase: :roasting, fan: 1.0 }.blown(setup, setup.chamber.solids())
 }
 
 fn count(roaster: Roaster, grade: Grade) -> Int {
@@ -136,95 +140,6 @@ test "a dark roast that burns 54 beans is ashy" {
   roaster = roast(Setup { ..Setup.of(:twins), blower: 57, celsius: 220, goal: :dark }, 180)
   expect roaster.phase == :done and count(roaster, :burnt) == 54
   expect Cupping.of_roast(roaster, :dark) == Cupping { score: 85, grade: :dark, verdict: :ashy }
-}
-
-// A slow model of where air can get out. It goes over the board until nothing changes.
-fn ways_out(solids: Field<Bool>) -> List<Bool> {
-  var open = List.filled_by(60 * 54, cell => not solids[cell] and cell / 60 is 0 | 53)
-  loop {
-    before = copy open
-    for row in 1..53 {
-      for column in 0..60 {
-        cell = row * 60 + column
-        beside = (column > 0 and open[cell - 1]) or (column < 59 and open[cell + 1])
-        open[cell] = not solids[cell] and (open[cell - 60] or open[cell + 60] or beside)
-      }
-    }
-
-    if open == before { return open }
-  }
-}
-
-// With four cells in ten filled, there are many pockets, and many walls that meet at a corner.
-test "in any maze, just those parts of a mouth that have a way out give air and heat" (
-  seed: u64,
-  jets: chamber.Jets,
-) {
-  set_time_limit(4m)
-  var dice = random.new(seed)
-  depths = List.filled_by(board.cell_count, _ => if dice.below(10) < 4 { 1.0 } else { -1.0 })
-  setup = Setup { chamber: Chamber { depths, jets }, blower: 100, celsius: 300 }
-  solids = setup.chamber.solids()
-  air = Roaster { ..Roaster.new(1), phase: :roasting, fan: 1.0 }.blown(setup, solids)
-  open = ways_out(solids)
-  for jet in jets.filter(jet => jet.strength > 0) {
-    for column in jet.column - 2..=jet.column + 2 {
-      cell = board.cell_at(column, jet.row - 1)
-      celsius = if open[cell] { 300.0 } else { 20.0 }
-      expect air.temperature(board.cell_at(column, jet.row)) == celsius
-      expect solids[cell] or air.temperature(cell) == celsius
-      expect (air.velocity(cell).length() > 0.0) == open[cell]
-    }
-  }
-}
-
-fn top_speed(air: Air) -> F64 {
-  var fastest = 0.0
-  for cell in 0..board.cell_count { fastest = max(fastest, air.velocity(cell).length()) }
-  fastest
-}
-
-fn fastest_air(edit roaster: Roaster, setup: Setup, steps: Int) -> F64 {
-  var fastest = 0.0
-  for _ in 0..steps {
-    roaster.step(setup)
-    fastest = max(fastest, top_speed(roaster.air))
-  }
-
-  fastest
-}
-
-test "a pocket's air lies still, and none is stored up, however it's sealed and for how long" {
-  set_time_limit(4m)
-  (row, steps_ajar, steps_sealed) = (each(11.0, 45.0), each(0, 60), each(1, 120))
-  open = Setup.of(:fountain)
-  var sealed = copy open
-  sealed.chamber.draw(vec2(13.0, row), vec2(48.0, row))
-  var ajar = copy sealed
-  ajar.chamber.erase(vec2(30.5, row), vec2(30.5, row))
-
-  var roaster = roast(open, 5)
-  usual = fastest_air(edit roaster, open, 60)
-  for _ in 0..steps_ajar { roaster.step(ajar) }
-
-  // What has already rushed out through a gap goes on coasting for a moment.
-  escaping = top_speed(roaster.air)
-  for _ in 0..steps_sealed { roaster.step(sealed) }
-  expect roaster.air.velocity(board.cell_at(30, 48)).length() == 0.0
-  expect fastest_air(edit roaster, open, 60) < max(1.2 * usual, escaping)
-}
-
-test "air gets out by the bottom, but not between two walls that meet at a corner" {
-  var solids = List.filled_by(board.cell_count, cell => cell / 60 == 20)
-  jets = [Jet { column: 30, row: 30 }]
-  expect not sealing.trapped_air(solids, jets).has(true)
-
-  // This floor steps down a row, where its two halves only touch.
-  for column in 0..60 {
-    solids[board.cell_at(column, if column < 10 { 40 } else { 41 })] = true
-  }
-
-  expect sealing.trapped_air(solids, jets).count(is_trapped => is_trapped) == 19 * 60 + 50
 }
 
 test "a gentle roast takes longer, and no bean gets hotter than the heat that's set" {
