@@ -29,6 +29,21 @@ test "undo takes back the last jet's setting, and leaves the other jet's" {
   expect tab.value("Valve") == "30"
 }
 
+test "a slider's run of moves is one step, and another slider's move ends the run" {
+  tab = open_tab("/")
+  tab.click("Jets")
+  for (slider, value) in [("Valve", "90"), ("Valve", "80"), ("Aim", "10"), ("Valve", "70")] {
+    tab.type(slider, value)
+  }
+
+  for (valve, aim) in [("80%", "10°"), ("80%", "0°"), ("100%", "0°")] {
+    tab.click("Undo")
+    expect tab.texts(css(".jet output")) == [valve, aim]
+  }
+
+  expect tab.is_disabled("Undo")
+}
+
 test "undoing in the middle of a drag lets go of the jet" {
   set_time_limit(4m)
   tab = open_roaster()

@@ -1,4 +1,4 @@
-import test_tabs { BrowserTab, css, wait }
+import test_tabs { BrowserTab, becomes_true, css, wait }
 import ./deeds { Deed, act }
 import ./designs { Design }
 import ./driving {
@@ -258,4 +258,51 @@ test "a knocked batch is logged as changed by hand, and roasting it again repeat
   tab.press("k")
   wait_for_score(tab)
   expect numbers(tab) == ["2", "1"] and not is_changed_by_hand(tab)
+}
+
+test "a knock with no jet to move toward uses up its second, and leaves the roast as it was" {
+  set_time_limit(8m)
+  tab = open_roaster()
+  tab.click("Jets")
+  wait_for_clock(tab, "0:05")
+  for button in ["Remove jet", "Knock", "Undo"] { tab.click(button) }
+  expect tab.attribute("Knock", "aria-disabled") == "true"
+
+  wait_for_score(tab)
+  expect tab.texts(css(".stage text"))
+    == ["Pale 12", "Light 93", "Medium 245", "Dark 126", "Burnt 4"]
+  expect newest(tab)[1] == "75" and newest(tab)[5..7] == ["0:37", "0:54"]
+  expect is_changed_by_hand(tab)
+}
+
+test "a batch that's dropped in its pour is logged with its drop at 0:00" {
+  set_time_limit(4m)
+  tab = open_roaster()
+  tab.click("Medium")
+  wait(1s)
+  drop_and_score(tab)
+  expect newest(tab) == [
+    "1",
+    "0",
+    "Medium",
+    "Grassy and sour. Too many beans stayed pale.",
+    "0",
+    "–",
+    "0:00",
+    "20 °C",
+    "–",
+  ]
+}
+
+test "a goal that's chosen as the batch falls judges it, but isn't part of its recipe" {
+  set_time_limit(8m)
+  tab = open_roaster()
+  tab.click("Medium")
+  expect becomes_true(2m, () => tab.is_visible("Dropping…"))
+  tab.click("Dark")
+  wait_for_score(tab)
+  expect newest(tab)[1..4] == ["55", "Dark", "Lighter than you were aiming for."]
+
+  press_on_entry(tab, 1, "Roast again")
+  expect tab.attribute("Medium", "aria-pressed") == "true" and tab.is_disabled("Undo")
 }

@@ -387,6 +387,20 @@ test "a jet at 5% that overlaps Fountain's leaves its roast as it was" {
   expect Grade.all.map(grade => count(roaster, grade)) == [12, 93, 245, 126, 4]
 }
 
+// The second of the drop, and how many beans end in each grade.
+fn outcome_with(jets: chamber.Jets) -> (Int?, List<Int>) {
+  roaster = roast(fountain_with(jets), 70)
+  (roaster.drop?.second, Grade.all.map(grade => count(roaster, grade)))
+}
+
+test "of two equal jets in one place, the later one blows as it would alone" {
+  set_time_limit(4m)
+  (upright, aimed) = (Jet { column: 30, row: 50 }, Jet { column: 30, row: 50, aim: 10 })
+  expect outcome_with([upright, aimed]) == (53, [14, 85, 248, 126, 7])
+  expect outcome_with([aimed]) == (53, [14, 85, 248, 126, 7])
+  expect outcome_with([aimed, upright]) == (54, [12, 93, 245, 126, 4])
+}
+
 // Each of these mouths ends where the next begins, so two cells have a side in common.
 test "jets that touch but share no cell roast as they always have" {
   set_time_limit(4m)

@@ -1,7 +1,8 @@
 import test_tabs { becomes_true, css, open_tab, role, wait }
-import ./driving { drag, open_roaster, reload, skip_to_batch }
+import ./driving { drag, drop_and_score, kept_setup, open_roaster, reload, skip_to_batch, sliders }
 import ./gesture { Tool }
 import ./looking { color_at, develop, is_steel }
+import ./roaster { Setup }
 
 with test_tabs
 
@@ -72,6 +73,21 @@ test "the tour waits for just as long as a bean is being followed" {
   expect becomes_true(11s, () => tab.is_visible("Batch 2"))
 }
 
+test "a pause holds the tour, and its ten seconds at the tray then start again" {
+  set_time_limit(4m)
+  tab = open_roaster()
+  drop_and_score(tab)
+  tab.click("Pause")
+  wait(30s)
+  expect tab.is_visible("Batch 1")
+
+  tab.click("Pause")
+  wait(9s)
+  expect tab.is_visible("Batch 1")
+  wait(2s)
+  expect tab.is_visible("Batch 2") and sliders(tab) == ["57%", "265 °C"]
+}
+
 test "a jet's settings still show when the tour moves on to a chamber with fewer jets" {
   set_time_limit(4m)
   tab = open_roaster()
@@ -101,4 +117,20 @@ test "using the profile ends the tour" {
   tab.click("Use profile")
   tab.reload()
   expect tab.is_checked("Use profile")
+}
+
+test "a kept setup that can't be read counts as none, and stays until the tour ends" {
+  set_time_limit(4m)
+  tab = open_roaster()
+  tab.store(:local, "setup", "nonsense")
+  reload(tab)
+  expect sliders(tab) == ["80%", "270 °C"]
+
+  skip_to_batch(tab, 2)
+  expect sliders(tab) == ["57%", "265 °C"] and tab.stored(:local, "setup") == "nonsense"
+  expect tab.is_visible("No batches yet. The tour's aren't logged.")
+
+  tab.click("Medium")
+  reload(tab)
+  expect sliders(tab) == ["57%", "265 °C"] and kept_setup(tab) == Setup.of(:twins)
 }

@@ -39,6 +39,21 @@ test "a press that comes while the batch is falling leaves it to be scored" {
   expect tab.is_visible("Batch 1") and tab.is_focused("Dropping…")
 }
 
+fn pause_and_fast_forward(tab: BrowserTab) -> List<Bool> {
+  ["Pause", "Fast forward"].map(switch => tab.attribute(switch, "aria-pressed") == "true")
+}
+
+test "a new batch or a drop ends a pause, and leaves Fast forward on" {
+  tab = open_tab("/")
+  for button in ["Fast forward", "Pause", "Twins"] { tab.click(button) }
+  expect tab.is_visible("Batch 2") and pause_and_fast_forward(tab) == [false, true]
+
+  tab.click("Pause")
+  expect pause_and_fast_forward(tab) == [true, true]
+  tab.click("Drop the batch")
+  expect pause_and_fast_forward(tab) == [false, true]
+}
+
 // ## Knock
 
 fn is_available(tab: BrowserTab) -> Bool { tab.attribute("Knock", "aria-disabled") == "false" }
