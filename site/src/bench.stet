@@ -3,8 +3,8 @@ import ./chamber { Aim, Chamber, Jet, Percent, Point }
 import ./designs { Design }
 import ./gesture { Gesture, Tool }
 import ./profile { Profile }
-import ./roaster { Setup }
 import ./session
+import ./setup { Setup }
 import ./undoing { History }
 
 pub var tool = Tool.pen

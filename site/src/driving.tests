@@ -2,7 +2,7 @@
 // are in looking.tests.
 import json
 import test_tabs { BrowserTab, becomes_true, css, open_blank_tab, role }
-import ./roaster { Setup }
+import ./setup { Setup }
 import ./timing
 
 // ## Opening it

@@ -3,7 +3,8 @@ import ./batch { Batch, BeanId }
 import ./bean
 import ./motion
 import ./profile { Setting }
-import ./roaster { Roaster, Setup, steps_a_second }
+import ./roaster { Roaster, steps_a_second }
+import ./setup { Setup }
 
 // Each bean's temperature in degrees, or none if it wasn't in the chamber, and the range that holds
 // nine in ten of them.

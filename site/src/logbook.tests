@@ -6,7 +6,8 @@ import ./driving {
   press_on_entry, reload, sliders, slow_start_points, wait_for_clock, wait_for_score,
 }
 import ./profile { profile_of }
-import ./roaster { Setup, twins_by_slow_start }
+import ./roaster { twins_by_slow_start }
+import ./setup { Setup }
 
 with test_tabs
 

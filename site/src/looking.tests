@@ -2,7 +2,7 @@
 import shading { Vec2 }
 import test_tabs { BrowserTab, TestColor, css, wait }
 import ./driving { drag, pixel_of }
-import ./roaster { Setup }
+import ./setup { Setup }
 import ./world { World }
 
 // Lets two frames be drawn.

@@ -1,14 +1,14 @@
 // A plan for the blower and the heat over the time of a roast.
 import json { Json }
 import ./chamber { Percent }
-import ./roaster { Celsius }
+import ./setup { Celsius }
 
 const most_points = 8
 pub const last_second = 600
 pub const heat_step = 5
 
 pub type Second = Int where 0 <= it <= last_second
-pub type Heat = Int where roaster.coolest <= it <= roaster.hottest and it % heat_step == 0
+pub type Heat = Int where setup.coolest <= it <= setup.hottest and it % heat_step == 0
 
 // Where the two sliders are.
 pub data Setting { blower: Percent, celsius: Celsius }

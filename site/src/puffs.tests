@@ -1,4 +1,4 @@
-import ./roaster { Setup }
+import ./setup { Setup }
 import ./world { World }
 
 fn new_puffs(world: World, kind: Kind) -> List<Puff> {

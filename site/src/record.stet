@@ -1,7 +1,8 @@
 // What the log keeps of a batch, and which batches it keeps.
 import json { Json }
 import ./cupping { Cupping }
-import ./roaster { Drop, Phase, Setup }
+import ./roaster { Drop, Phase }
+import ./setup { Setup }
 import ./world { World }
 
 const most_records = 20

@@ -1,7 +1,7 @@
 import vectors { vec2 }
 import ./board
 import ./designs { Design }
-import ./roaster { Setup }
+import ./setup { Setup }
 import ./world { World }
 
 // ## The figures

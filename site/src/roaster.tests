@@ -1,6 +1,9 @@
 import vectors { vec2 }
+import ./chamber { Chamber, Percent }
 import ./cupping { Cupping }
+import ./designs { Design }
 import ./profile { profile_of, slow_start }
+import ./setup { Celsius, hottest }
 
 fn run(edit roaster: Roaster, setup: Setup, seconds: Int) {
   for _ in 0..seconds * steps_a_second {

@@ -1,7 +1,8 @@
 import random
 import vectors { vec2 }
 import ./air { Air }
-import ./roaster { Roaster, Setup, air_after_one_blast, roast }
+import ./roaster { Roaster, air_after_one_blast, roast }
+import ./setup { Setup }
 import ./world { World }
 
 test "air gets out by the bottom, but not between two walls that meet at a corner" {

@@ -10,7 +10,7 @@ import ./journal { Entry, Spell }
 import ./logbook
 import ./profile { Profile, Setting }
 import ./record { Recipe }
-import ./roaster { Celsius, Setup }
+import ./setup { Celsius, Setup }
 import ./tray { Section }
 import ./world { World }
 

@@ -4,7 +4,7 @@ import ./chamber
 import ./driving { drag, figures, open_roaster, pixel_of }
 import ./gesture { Tool }
 import ./looking { color_at, count_along, develop, is_copper, is_enamel, is_raw_bean, is_steel }
-import ./roaster { Setup }
+import ./setup { Setup }
 
 with test_tabs
 

@@ -2,7 +2,7 @@ import test_tabs { becomes_true, css, open_tab, role, wait }
 import ./driving { drag, drop_and_score, kept_setup, open_roaster, reload, skip_to_batch, sliders }
 import ./gesture { Tool }
 import ./looking { color_at, develop, is_steel }
-import ./roaster { Setup }
+import ./setup { Setup }
 
 with test_tabs
 

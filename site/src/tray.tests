@@ -1,4 +1,4 @@
-import ./roaster { Setup }
+import ./setup { Setup }
 import ./world { World }
 
 test "however a batch splits into grades, it fits on the tray" {

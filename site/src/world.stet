@@ -6,7 +6,8 @@ import ./figures { Figure }
 import ./journal { Journal }
 import ./puffs { Puffs }
 import ./report { Report }
-import ./roaster { Roaster, Setup }
+import ./roaster { Roaster }
+import ./setup { Setup }
 
 const longest_trail = 240
 

@@ -5,8 +5,8 @@ import graphics as g
 import shading { Quad, black }
 import ../batch { BeanId }
 import ../layout { board_size }
-import ../roaster { Setup }
 import ../sealing
+import ../setup { Setup, hottest }
 import ../world { World }
 import ./beans { Sprite }
 import ./chamber { Nozzle }
@@ -61,7 +61,7 @@ fn draw_chamber(edit pass: g.RenderPass, world: World, setup: Setup, look: Look)
     (pixel, _) => chamber.wall_color(walls, pixel.position_2d(), solidity, look),
   )
 
-  fire = world.roaster.fan * F64(world.roaster.setting(setup).celsius) / F64(roaster.hottest)
+  fire = world.roaster.fan * F64(world.roaster.setting(setup).celsius) / F64(hottest)
   var nozzles = List<Nozzle>()
   for k, is_sealed in sealing.sealed_jets(setup.chamber) {
     jet = setup.chamber.jets[k]

@@ -4,7 +4,8 @@ import ../driving {
   slow_start_points, wait_for_clock,
 }
 import ../profile { profile_of }
-import ../roaster { Setup, twins_by_slow_start }
+import ../roaster { twins_by_slow_start }
+import ../setup { Setup }
 
 with test_tabs
 

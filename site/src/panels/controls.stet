@@ -2,8 +2,8 @@
 import icons { Icon }
 import ../grade { Grade }
 import ../profile
-import ../roaster
 import ../session
+import ../setup
 import ../sound
 
 const goals: List<Grade> = [:light, :medium, :dark]
@@ -28,8 +28,8 @@ pub view Controls() {
       <input
         type="range"
         aria-label="Heat"
-        min={roaster.coolest}
-        max={roaster.hottest}
+        min={setup.coolest}
+        max={setup.hottest}
         step={profile.heat_step}
         value={session.setting.celsius}
         on.input={session.set_heat(value)}

@@ -1,7 +1,8 @@
 import test_tabs { BrowserTab, becomes_true, css, open_tab, role, wait }
 import ../driving { drag, open_roaster, open_with_setup, sliders, wait_for_clock, wait_for_score }
 import ../looking { color_at, develop, follow, is_enamel, is_steel, play_until }
-import ../roaster { Setup, twins_by_slow_start }
+import ../roaster { twins_by_slow_start }
+import ../setup { Setup }
 import ../world { World }
 
 with test_tabs

@@ -2,8 +2,8 @@
 import icons { Icon }
 import widgets/toasts
 import ../profile { Point, Profile, Refusal }
-import ../roaster
 import ../session
+import ../setup
 import ../timing
 
 const suggested_gap = 30
@@ -109,8 +109,8 @@ view Chosen() {
       unit="°C"
       text="{@point.celsius}"
       at={@point.celsius}
-      low={roaster.coolest}
-      high={roaster.hottest}
+      low={setup.coolest}
+      high={setup.hottest}
       step={profile.heat_step}
       on.set={change_chosen(@point.second, @point.blower, value.trim().to_int())}
     />

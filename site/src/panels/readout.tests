@@ -3,7 +3,7 @@ import ../driving {
   drag, figure, figures, open_roaster, open_with_setup, smother, wait_for_clock, wait_for_score,
 }
 import ../looking { play_until }
-import ../roaster { Setup }
+import ../setup { Setup }
 import ../world { World }
 
 with test_tabs
