@@ -3,6 +3,7 @@ import ./bench
 import ./board
 import ./chamber { Jet, Point }
 import ./cursor
+import ./gauges
 import ./gesture
 import ./labels { Fit }
 import ./layout
@@ -38,7 +39,7 @@ view Cross(at: Point, is_down: Bool) {
 }
 
 view TrayLabels(fit: Fit) {
-  for label in labels.of(session.sections, fit) key label.grade {
+  for label in labels.of(gauges.sections, fit) key label.grade {
     <text
       x={F64(Spot { x: label.middle, y: 0 }.in_picture().x)}
       y={F64(layout.tray_label_y) + fit.sink() / 1000.0}

@@ -1,17 +1,14 @@
 // The page's state: the player's settings, and the batch that's in the roaster.
 import storage
-import ./batch { BeanId }
-import ./bean { Bean }
 import ./chamber { Chamber, Percent, Point }
 import ./cupping { Cupping }
 import ./designs { Design }
+import ./gauges
 import ./grade { Grade }
-import ./journal { Entry, Spell }
 import ./logbook
 import ./profile { Profile, Setting }
 import ./record { Recipe }
 import ./setup { Celsius, Setup }
-import ./tray { Section }
 import ./world { World }
 
 // The player's setup as they last left it. Each tab goes its own way, and the latest change is
@@ -32,26 +29,16 @@ pub var is_fast = false
 var touring: Design? = if @saved.found is none { :fountain } else { none }
 const longest_toured_seconds = 80
 
-pub data Followed { id: BeanId, bean: Bean }
-
-// The panels show these, which change a few times a second, and not the world itself.
-pub var report = @world.report()
-pub var entries = List<Entry>()
-pub var spells = List<Spell>()
-pub var sections = List<Section>()
-pub var followed: Followed? = none
 const steps_between_reports = 15
 
 // There's a score just when the page says that the batch is on the tray.
-tested claim (@judged is not none) == (@report.phase == :done)
+tested claim (@judged is not none) == (gauges.report.phase == :done)
 
 // Its verdict is about the beans that are there.
 tested claim if @judged is some(cup) {
   cupping.overlooks_no_harm(cup.verdict, @world.roaster.batch)
-    and (cup.verdict is not :superb | :good or @report.first_crack is not none)
+    and (cup.verdict is not :superb | :good or gauges.report.first_crack is not none)
 }
-
-tested claim @sections.sum(section => section.beans.size) == @report.census.tray
 
 // A roast that isn't said to be changed by hand has just the setup that its entry will give.
 tested claim if @world.roaster.is_shut() and not @recipe.is_changed_by_hand {
@@ -63,23 +50,23 @@ tested claim if @world.roaster.last_knock is not none {
   @recipe.is_changed_by_hand and @touring is none
 }
 
-pub live is_roasting = @report.phase is :loading | :roasting
+pub live is_roasting = gauges.report.phase is :loading | :roasting
 
 // The report can be a few steps behind the pour's end or the drop, so this asks the roaster.
 pub live can_knock = not @is_paused and @world.roaster.can_knock()
-pub live setting = @setup.setting_at(@report.seconds)
+pub live setting = @setup.setting_at(gauges.report.seconds)
 
 // The clock and the sliders that show are those that the roaster goes by.
-tested claim @report.seconds == @world.roaster.seconds()
+tested claim gauges.report.seconds == @world.roaster.seconds()
   and @setting == @world.roaster.setting(@setup)
 
 pub fn step() {
   @world.step(@setup)
   is_due = @world.steps % steps_between_reports == 0
-  if is_due or @world.roaster.seconds() != @report.seconds { publish() }
+  if is_due or @world.roaster.seconds() != gauges.report.seconds { publish() }
 
   // A bad chamber may never reach its goal, and a tour shouldn't wait for it.
-  if is_due and @touring is not none and @report.seconds >= longest_toured_seconds {
+  if is_due and @touring is not none and gauges.report.seconds >= longest_toured_seconds {
     @world.drop_batch()
   }
 }
@@ -89,12 +76,8 @@ fn publish() {
   claim logbook.add.calls.size <= 1
   claim if logbook.add called { old @judged is none and @judged is not none }
 
-  @report = @world.report()
-  @entries = @world.journal.entries
-  @spells = @world.journal.spells
-  @sections = tray.sections(@world.roaster.batch)
-  @followed = @world.followed.map(id => Followed { id, bean: @world.roaster.batch.beans[id] })
-  if @report.phase == :done and @judged is none { judge() }
+  gauges.read_from(@world)
+  if gauges.report.phase == :done and @judged is none { judge() }
 }
 
 fn judge() {
@@ -120,7 +103,7 @@ pub fn set_heat(celsius: Celsius) { set_by_hand(Setting { ..@setting, celsius })
 fn set_by_hand(moved: Setting) { adjust((edit it) => it.set_by_hand(moved)) }
 
 pub fn switch_profile(is_on: Bool) {
-  second = @report.seconds
+  second = gauges.report.seconds
   adjust((edit it) => it.switch_profile(is_on, second))
 }
 
@@ -204,7 +187,7 @@ task keep_first_setup {
 task tour {
   run while @judged is not none
     and not @is_paused
-    and @followed is none
+    and gauges.followed is none
     and @touring is some(design)
 
   await sleep(10s)

@@ -1,11 +1,12 @@
 // Charts of the batch: its temperatures and its settings over time, and its colors now.
 import ../bean
+import ../gauges { Followed }
 import ../grade { Grade }
 import ../journal { Entry, Spell }
 import ../logbook
 import ../profile { Profile, Setting }
 import ../record { Reading }
-import ../session { Followed }
+import ../session
 import ../shade
 import ../timing
 
@@ -23,7 +24,7 @@ const margin = 44.0
 
 const shortest_span = 75
 
-live now = session.report.seconds
+live now = gauges.report.seconds
 
 // The profile from the present second on, if it's switched on and the batch is still in.
 live coming = if session.is_roasting and session.setup.steering != :off {
@@ -57,7 +58,7 @@ fn points(entries: [Entry], seconds: Int, celsius_of: fn(Entry) -> Int?) -> List
 }
 
 pub view Curve() {
-  live entries = session.entries
+  live entries = gauges.entries
   live band = points(@entries, @span, entry => entry.high)
     + points(@entries, @span, entry => entry.low).reversed()
 
@@ -75,7 +76,7 @@ pub view Curve() {
       }
       <Mark label="Scorching" celsius={bean.scorch_temperature / bean.degree}/>
       <Mark label="First crack" celsius={bean.crack_temperature / bean.degree}/>
-      if session.report.first_crack is some(second) { <Crack second={second}/> }
+      if gauges.report.first_crack is some(second) { <Crack second={second}/> }
       if not @old_curve.is_empty() {
         <polyline
           class="compared"
@@ -86,7 +87,7 @@ pub view Curve() {
       }
       <polygon class="band" points={@band.join(" ")}/>
       <polyline class="middle" points={points(@entries, @span, entry => entry.middle).join(" ")}/>
-      if session.followed is some(followed) {
+      if gauges.followed is some(followed) {
         <polyline
           class="followed"
           points={points(@entries, @span, entry => entry.beans[followed.id]).join(" ")}
@@ -106,7 +107,7 @@ pub view Curve() {
         }
       </p>
     }
-    if session.followed is some(followed) { <p class="followed">{describe(followed)}</p> }
+    if gauges.followed is some(followed) { <p class="followed">{describe(followed)}</p> }
   </figure>
 }
 
@@ -181,7 +182,7 @@ fn Scale.stairs(self, spells: [Spell], end: Int, seconds: Int) -> Text {
 }
 
 view Strip(knob: Knob) {
-  live scale = Scale.of(knob, session.spells + @coming, session.setting)
+  live scale = Scale.of(knob, gauges.spells + @coming, session.setting)
 
   <g class="strip {knob.name}">
     <text class="title" x="5" y={knob.top - 6.0}>{knob.title}</text>
@@ -196,7 +197,7 @@ view Strip(knob: Knob) {
         points={@scale.stairs(@coming, @span, @span)}
       />
     }
-    <polyline class="used" points={@scale.stairs(session.spells, @now, @span)}/>
+    <polyline class="used" points={@scale.stairs(gauges.spells, @now, @span)}/>
   </g>
 }
 
@@ -216,7 +217,7 @@ const bars_height = 90.0
 fn x_of(color: Int) -> F64 { F64(color) * width / F64(bean.charcoal) }
 
 pub view Colors() {
-  live counts = session.report.colors
+  live counts = gauges.report.colors
   live tallest = F64(max(@counts.max() else 0, 1))
 
   <figure>

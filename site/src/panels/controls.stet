@@ -1,5 +1,6 @@
 // The roaster's knobs and buttons.
 import icons { Icon }
+import ../gauges
 import ../grade { Grade }
 import ../profile
 import ../session
@@ -83,14 +84,14 @@ view ProfileSwitch() {
 view MainButton() {
   <button
     class="primary"
-    aria-disabled={session.report.phase == :dropping}
+    aria-disabled={gauges.report.phase == :dropping}
     on.click={
       // The second half of a double click would do the next job.
       if event.click_count > 1 { return }
       if session.is_roasting { session.drop_batch() } else { session.new_batch() }
     }
   >
-    match session.report.phase {
+    match gauges.report.phase {
       :loading | :roasting => "Drop the batch"
       :dropping => "Dropping…"
       :done => "New batch"

@@ -1,11 +1,12 @@
 // How the roast is going, in words and figures.
 import ../cupping { Cupping }
+import ../gauges
 import ../session
 import ../timing
 import ./charts { Colors, Curve }
 
 pub view Readout() {
-  live report = session.report
+  live report = gauges.report
   live advice = @report.advice(session.setup.chamber)
 
   <section aria-label="Roast">
