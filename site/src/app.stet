@@ -10,8 +10,10 @@ import ./panels/ledger { Ledger }
 import ./panels/planner { Planner }
 import ./panels/readout { Readout }
 import ./panels/workshop { Workshop }
+import ./player
 import ./session
 import ./stage { Stage }
+import ./tour
 
 // Nothing but the scoring of a batch adds to the log.
 claim never uses logbook.add except [session.publish]
@@ -21,7 +23,12 @@ claim never uses batch.Batch.knock except [session.knock]
 
 // The setup that's kept is replaced only by a change, or as the tour ends with none kept. The log
 // is apart from it, in files.
-claim never uses Storage.set except [session.adjust, session.keep_first_setup, Storage.set_file]
+claim never uses Storage.set except [player.adjust, player.keep_first_setup, Storage.set_file]
+claim never uses player.keep_first_setup except [tour.stay_ended]
+
+// Only "New batch" and the tour change the setup without its counting as the player's change.
+claim never uses player.resume_for_new_batch except [session.new_batch]
+claim never uses player.move_for_tour except [tour.move_on]
 
 type Shortcut = undo | redo | knock | pause | fast_forward
 

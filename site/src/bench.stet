@@ -2,6 +2,7 @@
 import ./chamber { Aim, Chamber, Jet, Percent, Point }
 import ./designs { Design }
 import ./gesture { Gesture, Tool }
+import ./player
 import ./profile { Profile }
 import ./session
 import ./setup { Setup }
@@ -11,10 +12,10 @@ pub var tool = Tool.pen
 pub var is_mirrored = false
 pub var pointer: Point? = none
 var last_chosen_jet = 0
-pub live chosen_jet = @last_chosen_jet.clamp(0, max(session.setup.chamber.jets.size - 1, 0))
+pub live chosen_jet = @last_chosen_jet.clamp(0, max(player.setup.chamber.jets.size - 1, 0))
 
 // If there are any jets, one of them is chosen, whatever has changed the chamber.
-tested claim 0 <= @chosen_jet < max(session.setup.chamber.jets.size, 1)
+tested claim 0 <= @chosen_jet < max(player.setup.chamber.jets.size, 1)
 
 pub type Hand = pointer(id: Int) | keyboard
 
@@ -39,21 +40,21 @@ pub fn choose_jet(k: Int) { @last_chosen_jet = k }
 pub fn press(hand: Hand, at: Point) {
   if @tool == :lens { session.follow_bean_at(at) }
   if @held is not none { return }
-  before = session.setup.chamber
+  before = player.setup.chamber
   var built = before
   gesture = Gesture.begin(@tool, at, edit built) else return
   @last_chosen_jet = gesture.jet() else @chosen_jet
   @held = Held { hand, gesture, before }
-  session.set_chamber(built)
+  player.set_chamber(built)
   move(hand, at)
 }
 
 pub fn move(hand: Hand, to: Point) {
   @pointer = to
   if edit @held is some(held) and held.hand == hand {
-    var built = session.setup.chamber
+    var built = player.setup.chamber
     held.gesture.drag(to, @is_mirrored, edit built)
-    session.set_chamber(built)
+    player.set_chamber(built)
   }
 }
 
@@ -67,32 +68,32 @@ pub fn leave() { @pointer = none }
 fn let_go() {
   @sliding = none
   ended = @held.take() else return
-  if ended.before != session.setup.chamber { @history.record(ended.before) }
+  if ended.before != player.setup.chamber { @history.record(ended.before) }
 }
 
 fn change(make_change: fn(edit Chamber)) {
   let_go()
-  var built = session.setup.chamber
+  var built = player.setup.chamber
   make_change(edit built)
-  if built != session.setup.chamber { @history.record(session.setup.chamber) }
-  session.set_chamber(built)
+  if built != player.setup.chamber { @history.record(player.setup.chamber) }
+  player.set_chamber(built)
 }
 
 pub fn undo_change() {
   let_go()
-  var built = session.setup.chamber, plan = session.setup.profile
+  var built = player.setup.chamber, plan = player.setup.profile
   if @history.undo(edit built, edit plan) { bring_back(built, plan) }
 }
 
 pub fn redo_change() {
   let_go()
-  var built = session.setup.chamber, plan = session.setup.profile
+  var built = player.setup.chamber, plan = player.setup.profile
   if @history.redo(edit built, edit plan) { bring_back(built, plan) }
 }
 
 fn bring_back(take built: Chamber, take plan: Profile) {
-  session.set_chamber(built)
-  session.set_profile(plan)
+  player.set_chamber(built)
+  player.set_profile(plan)
   @last_chosen_jet = 0
 }
 
@@ -103,7 +104,7 @@ pub fn start_from(design: Design) {
 
 pub fn roast_again(earlier: Setup) {
   let_go()
-  now = session.setup
+  now = player.setup
   if not earlier.chamber.is_like(now.chamber) or earlier.profile != now.profile {
     @history.record_with_profile(now.chamber, now.profile, earlier.profile)
   }
@@ -124,9 +125,9 @@ pub fn set_aim(k: Int, aim: Aim) { slide(:aim(k), (edit built) => built.jets[k].
 fn slide(slider: Slider, make_change: fn(edit Chamber)) {
   goes_on = @sliding == slider
   let_go()
-  var built = session.setup.chamber
+  var built = player.setup.chamber
   if not goes_on { @history.record(built) }
   make_change(edit built)
-  session.set_chamber(built)
+  player.set_chamber(built)
   @sliding = slider
 }

@@ -7,6 +7,7 @@ import ./gauges
 import ./gesture
 import ./labels { Fit }
 import ./layout
+import ./player
 import ./session
 import ./tray { Spot }
 
@@ -17,7 +18,7 @@ pub view Overlay(fit: Fit) {
   <svg viewBox="{corner.x} {corner.y} {size.x} {size.y}">
     <TrayLabels fit={fit}/>
     if bench.tool == :jets {
-      for k, jet in session.setup.chamber.jets key k {
+      for k, jet in player.setup.chamber.jets key k {
         <Handle jet={jet} is_chosen={k == bench.chosen_jet}/>
       }
     } else if bench.tool != :lens and bench.pointer is some(at) and board.is_near(at.x, at.y) {

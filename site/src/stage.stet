@@ -10,6 +10,7 @@ import ./draw/picture { Picture }
 import ./labels { Fit }
 import ./layout
 import ./overlay { Overlay }
+import ./player
 import ./roaster
 import ./session
 import ./sound
@@ -57,7 +58,7 @@ task play {
     sound.crackle(session.world.puffs.cracks - cracks)
     graphics.resize_to_display(canvas)
     @label_fit = Fit.of_stage(F64(canvas.client_width), F64(canvas.client_height))
-    picture.draw(session.world, session.setup, canvas)
+    picture.draw(session.world, player.setup, canvas)
   }
 }
 

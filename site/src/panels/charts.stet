@@ -4,6 +4,7 @@ import ../gauges { Followed }
 import ../grade { Grade }
 import ../journal { Entry, Spell }
 import ../logbook
+import ../player
 import ../profile { Profile, Setting }
 import ../record { Reading }
 import ../session
@@ -27,8 +28,8 @@ const shortest_span = 75
 live now = gauges.report.seconds
 
 // The profile from the present second on, if it's switched on and the batch is still in.
-live coming = if session.is_roasting and session.setup.steering != :off {
-  spells_from(@now, session.setup.profile)
+live coming = if session.is_roasting and player.setup.steering != :off {
+  spells_from(@now, player.setup.profile)
 } else {
   List<Spell>()
 }
@@ -100,7 +101,7 @@ pub view Curve() {
     }
     if not @coming.is_empty() {
       <p class="key">
-        if session.setup.steering == :taken_over {
+        if player.setup.steering == :taken_over {
           "Dashed: the profile, if you resume it"
         } else {
           "Dashed: the profile still to come"
@@ -182,7 +183,7 @@ fn Scale.stairs(self, spells: [Spell], end: Int, seconds: Int) -> Text {
 }
 
 view Strip(knob: Knob) {
-  live scale = Scale.of(knob, gauges.spells + @coming, session.setting)
+  live scale = Scale.of(knob, gauges.spells + @coming, player.setting)
 
   <g class="strip {knob.name}">
     <text class="title" x="5" y={knob.top - 6.0}>{knob.title}</text>
@@ -193,7 +194,7 @@ view Strip(knob: Knob) {
     if not @coming.is_empty() {
       <polyline
         class="coming"
-        class.faint={session.setup.steering == :taken_over}
+        class.faint={player.setup.steering == :taken_over}
         points={@scale.stairs(@coming, @span, @span)}
       />
     }
@@ -231,7 +232,7 @@ pub view Colors() {
       for grade in Grade.all {
         <line x1={x_of(grade.palest)} x2={x_of(grade.palest)} y1="0" y2={bars_height + 16.0}/>
         <text
-          class.goal={session.setup.goal == grade}
+          class.goal={player.setup.goal == grade}
           x={x_of(grade.middle())}
           y={bars_height + 12.0}
           text-anchor="middle"

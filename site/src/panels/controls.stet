@@ -2,6 +2,7 @@
 import icons { Icon }
 import ../gauges
 import ../grade { Grade }
+import ../player
 import ../profile
 import ../session
 import ../setup
@@ -13,38 +14,38 @@ pub view Controls() {
   <section aria-label="Roaster">
     <label class="slider">
       <span>"Blower"</span>
-      <output>"{session.setting.blower}%"</output>
+      <output>"{player.setting.blower}%"</output>
       <input
         type="range"
         aria-label="Blower"
         min="0"
         max="100"
-        value={session.setting.blower}
-        on.input={session.set_blower(value)}
+        value={player.setting.blower}
+        on.input={player.set_blower(value)}
       />
     </label>
     <label class="slider">
       <span>"Heat"</span>
-      <output>"{session.setting.celsius} °C"</output>
+      <output>"{player.setting.celsius} °C"</output>
       <input
         type="range"
         aria-label="Heat"
         min={setup.coolest}
         max={setup.hottest}
         step={profile.heat_step}
-        value={session.setting.celsius}
-        on.input={session.set_heat(value)}
+        value={player.setting.celsius}
+        on.input={player.set_heat(value)}
       />
     </label>
     <div class="choice">
       <span>"Drop at"</span>
       <div class="segmented" role="group" aria-label="Drop at">
         for goal in goals {
-          <button aria-pressed={session.setup.goal == goal} on.click={session.set_goal(goal)}>
+          <button aria-pressed={player.setup.goal == goal} on.click={player.set_goal(goal)}>
             {goal.title}
           </button>
         }
-        <button aria-pressed={session.setup.goal is none} on.click={session.set_goal(none)}>
+        <button aria-pressed={player.setup.goal is none} on.click={player.set_goal(none)}>
           "By hand"
         </button>
       </div>
@@ -61,16 +62,16 @@ view ProfileSwitch() {
         type="checkbox"
         role="switch"
         id="use-profile"
-        checked={session.setup.steering != :off}
-        on.change={session.switch_profile(checked)}
+        checked={player.setup.steering != :off}
+        on.change={player.switch_profile(checked)}
       />
       "Use profile"
     </label>
-    if session.setup.steering == :taken_over {
+    if player.setup.steering == :taken_over {
       <button
         class="small"
         on.click={
-          session.switch_profile(true)
+          player.switch_profile(true)
           Window.focus("use-profile")
         }
       >

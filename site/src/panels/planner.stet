@@ -1,6 +1,7 @@
 // The profile's points, and the fields that edit them.
 import icons { Icon }
 import widgets/toasts
+import ../player
 import ../profile { Point, Profile, Refusal }
 import ../session
 import ../setup
@@ -10,7 +11,7 @@ const suggested_gap = 30
 
 // A point is known by its time, since its place among the others can change.
 var chosen_second = 0
-live plan = session.setup.profile
+live plan = player.setup.profile
 live chosen = @plan.find(@chosen_second) else 0
 
 // Makes an edit, which gives the time of the point to choose, or says why it's refused.
@@ -21,7 +22,7 @@ fn try_edit(change: fn(edit Profile) -> Int fails Refusal) {
     return
   }
 
-  session.set_profile(edited)
+  player.set_profile(edited)
 }
 
 // A new point starts on the line, so adding it hardly disturbs a roast.

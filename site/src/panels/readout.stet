@@ -1,13 +1,14 @@
 // How the roast is going, in words and figures.
 import ../cupping { Cupping }
 import ../gauges
+import ../player
 import ../session
 import ../timing
 import ./charts { Colors, Curve }
 
 pub view Readout() {
   live report = gauges.report
-  live advice = @report.advice(session.setup.chamber)
+  live advice = @report.advice(player.setup.chamber)
 
   <section aria-label="Roast">
     <div class="heading">

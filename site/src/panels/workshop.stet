@@ -5,6 +5,7 @@ import ../chamber { Jet }
 import ../cursor
 import ../designs { Design }
 import ../gesture { Tool }
+import ../player
 import ../session
 
 pub view Workshop() {
@@ -27,7 +28,7 @@ pub view Workshop() {
         {bench.tool.hint}
       }
     </p>
-    if bench.tool == :jets and session.setup.chamber.jets.get(bench.chosen_jet) is some(jet) {
+    if bench.tool == :jets and player.setup.chamber.jets.get(bench.chosen_jet) is some(jet) {
       <JetSettings k={bench.chosen_jet} jet={jet}/>
     }
     <div class="choice">
@@ -120,8 +121,8 @@ view JetSettings(k: Int, jet: Jet) {
     </label>
     <button
       class="small"
-      on.click={bench.choose_jet((k + 1) % session.setup.chamber.jets.size)}
-      disabled={session.setup.chamber.jets.size == 1}
+      on.click={bench.choose_jet((k + 1) % player.setup.chamber.jets.size)}
+      disabled={player.setup.chamber.jets.size == 1}
     >
       "Next jet"
     </button>

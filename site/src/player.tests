@@ -6,10 +6,13 @@ import ./driving {
   wait_for_clock, wait_for_score,
 }
 import ./looking { color_at, develop, is_steel }
+import ./designs { Design }
 import ./profile { profile_of }
 import ./roaster { twins_by_slow_start }
 
 with test_tabs
+
+// ## The sliders and the profile
 
 test "the profile moves both sliders on the second, at any pace and through a pause" {
   set_time_limit(8m)
