@@ -3,10 +3,9 @@ import ./chamber { Aim, Chamber, Jet, Percent, Point }
 import ./designs { Design }
 import ./gesture { Gesture, Tool }
 import ./player
-import ./profile { Profile }
 import ./session
 import ./setup { Setup }
-import ./undoing { History }
+import ./undoing { Direction, History }
 
 pub var tool = Tool.pen
 pub var is_mirrored = false
@@ -68,32 +67,26 @@ pub fn leave() { @pointer = none }
 fn let_go() {
   @sliding = none
   ended = @held.take() else return
-  if ended.before != player.setup.chamber { @history.record(ended.before) }
+  @history.note_edit(ended.before, player.setup.chamber)
 }
 
 fn change(make_change: fn(edit Chamber)) {
   let_go()
   var built = player.setup.chamber
   make_change(edit built)
-  if built != player.setup.chamber { @history.record(player.setup.chamber) }
+  @history.note_edit(player.setup.chamber, built)
   player.set_chamber(built)
 }
 
-pub fn undo_change() {
-  let_go()
-  var built = player.setup.chamber, plan = player.setup.profile
-  if @history.undo(edit built, edit plan) { bring_back(built, plan) }
-}
+pub fn undo_change() { retrace(:back) }
+pub fn redo_change() { retrace(:forward) }
 
-pub fn redo_change() {
+fn retrace(direction: Direction) {
   let_go()
-  var built = player.setup.chamber, plan = player.setup.profile
-  if @history.redo(edit built, edit plan) { bring_back(built, plan) }
-}
-
-fn bring_back(take built: Chamber, take plan: Profile) {
-  player.set_chamber(built)
-  player.set_profile(plan)
+  var restored = copy player.setup
+  if not @history.go(direction, edit restored) { return }
+  player.set_chamber(restored.chamber)
+  player.set_profile(restored.profile)
   @last_chosen_jet = 0
 }
 
@@ -104,11 +97,7 @@ pub fn start_from(design: Design) {
 
 pub fn roast_again(earlier: Setup) {
   let_go()
-  now = player.setup
-  if not earlier.chamber.is_like(now.chamber) or earlier.profile != now.profile {
-    @history.record_with_profile(now.chamber, now.profile, earlier.profile)
-  }
-
+  @history.note_roast_again(player.setup, earlier)
   session.roast_again(earlier)
 }
 
@@ -123,10 +112,10 @@ pub fn set_aim(k: Int, aim: Aim) { slide(:aim(k), (edit built) => built.jets[k].
 
 // A slider sends many small changes, which are undone as one.
 fn slide(slider: Slider, make_change: fn(edit Chamber)) {
-  goes_on = @sliding == slider
+  is_first_of_run = @sliding != slider
   let_go()
   var built = player.setup.chamber
-  if not goes_on { @history.record(built) }
+  @history.note_slide(built, is_first_of_run)
   make_change(edit built)
   player.set_chamber(built)
   @sliding = slider

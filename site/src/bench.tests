@@ -2,9 +2,10 @@ import json
 import random
 import test_tabs { BrowserTab, becomes_true, css, open_tab, role }
 import ./cupping { Cupping }
+import ./deeds { act }
 import ./driving {
-  drag, drop_and_score, kept_setup, listed_points, open_roaster, press_on_entry, sliders,
-  wait_for_clock,
+  drag, drop_and_score, kept_setup, listed_points, open_roaster, open_with_setup, press_on_entry,
+  sliders, wait_for_clock,
 }
 import ./profile { Profile, slow_start }
 import ./record { Recipe, Record }
@@ -236,7 +237,7 @@ fn open_with_log() -> BrowserTab {
   tab
 }
 
-// A step of Undo, from the ticket's words. Only a "Roast again" has a profile to bring back.
+// The model's step of Undo. Only a "Roast again" has a profile to bring back.
 data Step { before: Chamber, profile_before: Profile? }
 data Undone { step: Step, replaced: Setup }
 
@@ -308,4 +309,19 @@ test "among any other edits, Undo and Redo bring back just what their step repla
     expect tab.is_disabled("Undo") == steps.is_empty()
     expect tab.is_disabled("Redo") == undone.is_empty()
   }
+}
+
+test "a press that builds nothing is a step and a change by hand, but isn't saved" {
+  set_time_limit(4m)
+  tab = open_with_setup(Setup.of(:fountain))
+  wait_for_clock(tab, "0:01")
+  act(tab, :draw_where_nothing_is_built)
+  expect not tab.is_disabled("Undo") and kept_setup(tab) == Setup.of(:fountain)
+  drop_and_score(tab)
+  expect tab.is_visible("Changed by hand")
+
+  // This changes no wall's outline, so the press is still the only step.
+  tab.click("Roast again")
+  tab.click("Undo")
+  expect tab.is_disabled("Undo")
 }

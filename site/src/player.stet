@@ -37,7 +37,7 @@ fn adjust(change: fn(edit Setup)) {
   @recipe.note(@setup, session.world.roaster.phase)
 
   // Saving replaces whatever another tab has kept, so it takes a real change.
-  if @setup.is_changed_from(before) { @saved.set(@setup) }
+  if @setup.is_worth_saving_after(before) { @saved.set(@setup) }
 }
 
 pub fn set_chamber(take built: Chamber) { adjust((edit it) => it.chamber = built) }

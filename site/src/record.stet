@@ -12,7 +12,8 @@ const most_records = 20
 pub data Recipe { setup: Setup, is_changed_by_hand: Bool = false }
 pub Recipe is Json
 
-// This is called after each of the player's changes, since one may be taken back before a step.
+// "Changed by hand" asks: is the setup different at all from the one that the pour ended with? It's
+// asked after each of the player's changes, since one may be taken back before a step.
 pub fn Recipe.note(edit self, setup: Setup, phase: Phase) {
   claim identical(@setup, if phase == :loading { setup } else { old @setup })
   claim @is_changed_by_hand == (old @is_changed_by_hand or (phase == :roasting and setup != @setup))

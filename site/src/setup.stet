@@ -79,10 +79,10 @@ pub fn Setup.move_to(edit self, design: Design) {
   self = Setup { ..Setup.of(design), goal: @goal, profile: @profile }
 }
 
-// Whether a wall, a jet, a setting or the profile has changed. Handing the sliders back to the
-// profile isn't a change, since the page opens that way anyhow.
-pub fn Setup.is_changed_from(self, before: Setup) -> Bool {
-  // What isn't a change doesn't have to be saved, since it would open as the same roast.
+// Saving asks: would the page open with another wall, jet, setting or profile? Handing the sliders
+// back to the profile doesn't count, since the page opens that way anyhow.
+pub fn Setup.is_worth_saving_after(self, before: Setup) -> Bool {
+  // What isn't saved would open as the same roast.
   claim result
     or (@goal == before.goal
       and @profile == before.profile

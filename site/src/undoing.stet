@@ -1,51 +1,68 @@
-// The steps of Undo. Each brings back a chamber, and only a "Roast again" a profile too.
+// The steps of Undo, and what counts as one. Each brings back a chamber, and only a "Roast again" a
+// profile too.
 import extra/undo
 import ./chamber { Chamber }
 import ./profile { Profile }
+import ./setup { Setup }
 
-// The profile just before a "Roast again", and the one that Redo brings back.
-data Swap { before: Profile, after: Profile }
+// A chamber to go back or forward to. If a "Roast again" led to it, `profile_before_press` is the
+// profile that the press replaced, and once that's undone, `profile_for_redo` is the one that the
+// Undo replaced.
+data Version { chamber: Chamber, profile_before_press: Profile?, profile_for_redo: Profile? = none }
 
-// `swap` is that of the step which led to this version.
-data Version { chamber: Chamber, swap: Swap? }
-
-// `swap` is that of the step which Undo would take back next.
+// `profile_for_undo` is the profile that the next Undo brings back, if it brings back any.
 pub type History {
   versions: undo.History<Version> = undo.History<Version>.new(max_steps: 50),
-  swap: Swap? = none,
+  profile_for_undo: Profile? = none,
 }
 
 pub fn History.new() -> History { History {} }
 pub fn History.can_undo(self) -> Bool { @versions.can_undo() }
 pub fn History.can_redo(self) -> Bool { @versions.can_redo() }
 
-pub fn History.record(edit self, take before: Chamber) {
-  @versions.record(Version { chamber: before, swap: @swap.take() })
+// ## What counts as a step
+
+// For a gesture or a button: is the chamber different at all? Even a stroke that builds nothing can
+// make it so.
+pub fn History.note_edit(edit self, before: Chamber, after: Chamber) {
+  if before != after { @record(before) }
 }
 
-pub fn History.record_with_profile(
-  edit self,
-  take built: Chamber,
-  before: Profile,
-  after: Profile,
-) {
-  @record(built)
-  @swap = Swap { before, after }
+// For a jet's slider: does this move begin a run of them? It's not asked whether the jet changed.
+pub fn History.note_slide(edit self, before: Chamber, is_first_of_run: Bool) {
+  if is_first_of_run { @record(before) }
 }
 
-pub fn History.undo(edit self, edit built: Chamber, edit plan: Profile) -> Bool {
-  if not @can_undo() { return false }
-  if edit @swap is some(swap) { swap.after = replace(edit plan, swap.before) }
-  var version = Version { chamber: built, swap: @swap }
-  @versions.undo(edit version)
-  (built, @swap) = (version.chamber, version.swap)
-  true
+// For "Roast again": has a wall's outline, a jet or one of the profile's points changed?
+pub fn History.note_roast_again(edit self, before: Setup, after: Setup) {
+  if after.chamber.is_like(before.chamber) and after.profile == before.profile { return }
+  @record(before.chamber)
+  @profile_for_undo = before.profile
 }
 
-pub fn History.redo(edit self, edit built: Chamber, edit plan: Profile) -> Bool {
-  var version = Version { chamber: built, swap: @swap }
-  if not @versions.redo(edit version) { return false }
-  (built, @swap) = (version.chamber, version.swap)
-  if @swap is some(swap) { plan = copy swap.after }
+fn History.record(edit self, take before: Chamber) {
+  @versions.record(Version { chamber: before, profile_before_press: @profile_for_undo.take() })
+}
+
+// ## Going back and forward
+
+pub type Direction = back | forward
+
+// Undoes or redoes a step, or returns false if there's none that way.
+pub fn History.go(edit self, direction: Direction, edit now: Setup) -> Bool {
+  var version = Version { chamber: now.chamber, profile_before_press: @profile_for_undo }
+  match direction {
+    :back => {
+      if @profile_for_undo is not none { version.profile_for_redo = now.profile }
+      if not @versions.undo(edit version) { return false }
+      if @profile_for_undo is some(plan) { now.profile = plan }
+    }
+    :forward => {
+      if not @versions.redo(edit version) { return false }
+      if version.profile_for_redo is some(plan) { now.profile = plan }
+    }
+  }
+
+  (now.chamber, @profile_for_undo) = (version.chamber, version.profile_before_press)
   true
 }
