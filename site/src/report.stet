@@ -21,7 +21,6 @@ pub data Report {
   circulating: Int,
   scorching: Int,
   scorched: Int,
-  cracked: Int,
   first_crack: Int?,
   in_flue: Int,
   in_funnel: Int,
@@ -50,7 +49,6 @@ pub fn Report.of(machine: Roaster, journal: Journal) -> Report {
     circulating,
     scorching: beans.count(one => one.temperature > bean.scorch_temperature),
     scorched: machine.batch.count_scorched(),
-    cracked: machine.batch.count_cracked(),
     first_crack: machine.first_crack,
     in_flue: places.count(place => place is :chute(ride) and ride.leg == :flue),
     in_funnel: places.count(place => place is :chute(ride) and ride.leg == :funnel),
@@ -106,22 +104,48 @@ pub fn Report.advice(self, built: Chamber) -> Advice {
       or (result == :scorching and @scorching > 0)
   }
 
-  many_lie_still = @seconds >= 12 and @percent_circulating() < 60
-  is_empty = @census.chamber == 0
   match @phase {
     :loading => :loading
+    :roasting => {
+      is_sealed = sealing.sealed_jets(built).has(true)
+      urgent_advice(is_sealed, @loss(), @scorching > 0, @bed()) else @stage()
+    }
     :dropping => :dropping
     :done => :done
-    :roasting if sealing.sealed_jets(built).has(true) => :sealed_in
-    :roasting if @in_flue > 2 and not many_lie_still => :blowing_out
-    :roasting if @in_flue > 2 and not is_empty => :lopsided
-
-    // The last bean out is still hot for one step.
-    :roasting if @in_flue > 2 => if @scorching > 0 { :scorching } else { :dropping }
-    :roasting if @in_funnel > 1 => :leaking
-    :roasting if @scorching > 0 => :scorching
-    :roasting if many_lie_still => if is_empty { :dropping } else { :stalled }
-    :roasting if @cracked > batch.size / 4 => :cracking
-    :roasting => if @celsius >= 150 { :browning } else { :drying }
   }
+}
+
+// The first row that matches wins. The last bean to blow out is still hot for one step, so even an
+// emptied chamber can have one that's scorching.
+table urgent_advice(is_sealed: Bool, loss: Loss, is_scorching: Bool, bed: Bed) -> Advice? {
+  true | _          | _    | _        => :sealed_in
+  _    | :by_flue   | _    | :moving  => :blowing_out
+  _    | :by_flue   | _    | :still   => :lopsided
+  _    | :by_funnel | _    | _        => :leaking
+  _    | _          | true | _        => :scorching
+  _    | _          | _    | :still   => :stalled
+  _    | _          | _    | :emptied => :dropping
+  _    | _          | _    | _        => none
+}
+
+// The way that beans are being lost. If it's both ways, the flue counts.
+type Loss = by_flue | by_funnel | negligible
+
+fn Report.loss(self) -> Loss {
+  if @in_flue > 2 { :by_flue } else if @in_funnel > 1 { :by_funnel } else { :negligible }
+}
+
+// What the chamber's beans are doing.
+type Bed = moving | still | emptied
+
+fn Report.bed(self) -> Bed {
+  // They take a while to get going, so until then they're taken to be moving.
+  if @seconds < 12 { return :moving }
+  if @census.chamber == 0 { return :emptied }
+  if @percent_circulating() < 60 { :still } else { :moving }
+}
+
+// How far the roast has come.
+fn Report.stage(self) -> Advice {
+  if @first_crack is not none { :cracking } else if @celsius >= 150 { :browning } else { :drying }
 }

@@ -21,7 +21,7 @@ test "beans steam as they dry, pop once each, and smoke as they burn" {
 
   for _ in 0..26 * 60 { world.step(setup) }
   expect kinds_of_puff(world).has(:smoke) and kinds_of_puff(world).has(:chaff)
-  expect world.puffs.cracks == world.report().cracked > 400
+  expect world.puffs.cracks == world.roaster.batch.count_cracked() > 400
 }
 
 test "a bean in the chamber is shown close behind its place" {
