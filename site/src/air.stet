@@ -73,7 +73,7 @@ pub fn Air.step(edit self, filling: Field<Filling>, blasts: [Blast]) {
   @fill(filling)
   @carry()
   @mix()
-  for k, blast in blasts { @blow(blast, lost_cells(blasts, k)) }
+  @blow(blasts)
   @find_pressure()
   @apply_pressure()
 }
@@ -161,43 +161,63 @@ fn sample(grid: [F64], x: F64, y: F64) -> F64 {
   top + (bottom - top) * lower
 }
 
-// The cells of the kth jet's mouth that go to another, whose valve is more open, or is as open and
-// was added later.
-fn lost_cells(blasts: [Blast], k: Int) -> List<Cell> {
-  require 0 <= k < blasts.size
+// ## Blowing
 
-  jet = blasts[k].jet
-  jet.outlets().filter(cell => {
-    blasts.any(one => one.jet.strength > jet.strength and one.jet.outlets().has(cell))
-      or blasts[k + 1..].any(
-        one => one.jet.strength == jet.strength and one.jet.outlets().has(cell)
-      )
-  })
-}
+// The jets blow in the order that they were added. So where two mouths touch and share no cell, the
+// side between them is left as the later jet sets it, if that one is blowing.
+fn Air.blow(edit self, blasts: [Blast]) {
+  for k, blast in blasts {
+    // A fan that's winding down never quite reaches zero.
+    if blast.speed < 0.01 { continue }
 
-fn Air.blow(edit self, blast: Blast, lost: [Cell]) {
-  // A fan that's winding down never quite reaches zero.
-  if blast.speed < 0.01 { return }
+    for cell in blast.jet.outlets() {
+      if not @filling[index_of(cell)].lets_air_through() or gives_up(blasts, k, cell) { continue }
 
-  for cell in blast.jet.outlets() {
-    if @filling[index_of(cell)].lets_air_through() and not lost.has(cell) {
-      @blow_into(cell, blast, lost)
+      // A cell that's given up takes both of its sides with it, or this jet would bend its aim.
+      sides = Sides {
+        left: not gives_up(blasts, k, cell - 1),
+        right: not gives_up(blasts, k, cell + 1),
+      }
+
+      @blow_into(cell, blast, sides)
     }
   }
 }
 
-// One part of a jet's mouth, which is just under this cell. Air and heat come in nowhere else.
-pub fn Air.blow_into(edit self, cell: Cell, blast: Blast, lost: [Cell]) {
+// A cell that several mouths share goes to the most open valve, and in a tie to the latest jet.
+fn rank(blasts: [Blast], k: Int) -> (Int, Int) { (blasts[k].jet.strength, k) }
+
+// Whether this cell is one of the kth jet's outlets, but goes to another jet.
+fn gives_up(blasts: [Blast], k: Int, cell: Int) -> Bool {
+  claim result
+    == (blasts[k].jet.opens_into(cell) and any other, rival in blasts {
+      rival.jet.opens_into(cell) and rank(blasts, other) > rank(blasts, k)
+    })
+
+  if not blasts[k].jet.opens_into(cell) { return false }
+  for other, rival in blasts {
+    if rival.jet.opens_into(cell) and rank(blasts, other) > rank(blasts, k) { return true }
+  }
+
+  false
+}
+
+// The sides of a cell at which a jet sets the air's speed.
+pub data Sides { left: Bool, right: Bool }
+
+// One part of a jet's mouth, which is just under this cell. Air and heat come in nowhere else. Only
+// `blow` calls it, and it's public so that the claims in roaster.stet can name it.
+pub fn Air.blow_into(edit self, cell: Cell, blast: Blast, sides: Sides) {
   (above, velocity) = (index_of(cell), blast.jet.direction() * blast.speed)
   mouth = above + width
   @down[mouth] = velocity.y
   @down[above] = velocity.y * @ease_down[above]
   (@celsius[mouth], @celsius[above]) = (blast.celsius, blast.celsius)
-
-  // A cell that's lost takes both of its sides with it, or this jet would still bend its aim.
-  if lost.all(it => it != cell - 1) { @across[above] = velocity.x * @ease_across[above] }
-  if lost.all(it => it != cell + 1) { @across[above + 1] = velocity.x * @ease_across[above + 1] }
+  if sides.left { @across[above] = velocity.x * @ease_across[above] }
+  if sides.right { @across[above + 1] = velocity.x * @ease_across[above + 1] }
 }
+
+// ## Pressure
 
 // Finds the pressure at which as much air leaves each cell as enters it. A few rounds are enough,
 // since they start from the last step's answer.

@@ -162,3 +162,18 @@ test "each cell of a mouth blows as its most open jet would alone, or in a tie t
   model.apply_pressure()
   expect air == model
 }
+
+test "a later jet that isn't blowing leaves the side that it touches to the earlier one" {
+  aimed = Blast { ..straight_up, jet: Jet { column: 30, row: 50, aim: 35 } }
+  shut = Blast {
+    jet: Jet { column: each(25, 35), row: 50, strength: 0 },
+    speed: 0.0,
+    celsius: 250.0,
+  }
+
+  filling = List.filled(board.cell_count, Filling.nothing)
+  var alone = Air.new(), touched = Air.new()
+  alone.step(filling, [aimed])
+  touched.step(filling, [aimed, shut])
+  expect touched == alone
+}

@@ -47,6 +47,12 @@ pub fn Jet.outlets(self) -> List<Cell> {
   List.filled_by(2 * jet_half_width + 1, k => board.cell_at(@column - jet_half_width + k, @row - 1))
 }
 
+pub fn Jet.opens_into(self, cell: Int) -> Bool {
+  claim result == @outlets().any(outlet => outlet == cell)
+
+  -jet_half_width <= cell - @target() <= jet_half_width
+}
+
 // The cell just above the middle of its mouth, which a knock sends beans toward.
 pub fn Jet.target(self) -> Cell {
   claim result % 60 == @column and not @covers(result) and @covers(result + 60)

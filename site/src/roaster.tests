@@ -405,7 +405,7 @@ test "of two equal jets in one place, the later one blows as it would alone" {
 }
 
 // Each of these mouths ends where the next begins, so two cells have a side in common.
-test "jets that touch but share no cell roast as they always have" {
+test "jets that touch but share no cell keep their roast's fingerprint, in each order" {
   set_time_limit(4m)
   jets = [
     Jet { column: 30, row: 50, aim: 20 },
