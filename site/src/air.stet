@@ -4,7 +4,7 @@ import vectors { vec2 }
 import ./batch { BeanId }
 import ./bean { Gust }
 import ./board { Cell, Field }
-import ./chamber { Jet, Point }
+import ./chamber { Jet, Position }
 
 // The grids have a border of one cell around the board. It's solid at the sides, and open to the
 // room above and below.
@@ -256,7 +256,7 @@ fn Air.apply_pressure(edit self) {
 // ## Meeting the beans
 
 // In cells for each step, with y running down.
-pub fn Air.velocity(self, cell: Cell) -> Point {
+pub fn Air.velocity(self, cell: Cell) -> Position {
   k = index_of(cell)
   if @filling[k] == :solid { return vec2(0.0, 0.0) }
   vec2(@across[k] + @across[k + 1], @down[k] + @down[k + width]) / 2.0

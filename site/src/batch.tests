@@ -156,7 +156,7 @@ test "a knock takes a bean past a wall's corner, but not between two that meet" 
   expect knocked(bucket(walls: [(27, 45), (26, 46)]), [(26, 45)]) == [(26, 45)]
 }
 
-// A slow model of a knock, from the ticket's words and the two rules that outrank them.
+// A slow model of a knock. It lifts no bean without the air, and cuts no corner between two walls.
 fn slowly_knocked(built: Chamber, spots: [Spot], is_windy: [Bool]) -> List<Spot> {
   var now: List<Spot> = spots
   if built.jets.is_empty() { return now }

@@ -1,5 +1,5 @@
 // The state of the workbench: the tool in hand, what it's doing, and what can be undone.
-import ./chamber { Aim, Chamber, Jet, Percent, Point }
+import ./chamber { Aim, Chamber, Percent, Position }
 import ./designs { Design }
 import ./gesture { Gesture, Tool }
 import ./player
@@ -9,7 +9,7 @@ import ./undoing { Direction, History }
 
 pub var tool = Tool.pen
 pub var is_mirrored = false
-pub var pointer: Point? = none
+pub var pointer: Position? = none
 var last_chosen_jet = 0
 pub live chosen_jet = @last_chosen_jet.clamp(0, max(player.setup.chamber.jets.size - 1, 0))
 
@@ -36,7 +36,7 @@ pub fn pick(next: Tool) { @tool = next }
 pub fn toggle_mirror() { @is_mirrored = not @is_mirrored }
 pub fn choose_jet(k: Int) { @last_chosen_jet = k }
 
-pub fn press(hand: Hand, at: Point) {
+pub fn press(hand: Hand, at: Position) {
   if @tool == :lens { session.follow_bean_at(at) }
   if @held is not none { return }
   before = player.setup.chamber
@@ -48,7 +48,7 @@ pub fn press(hand: Hand, at: Point) {
   move(hand, at)
 }
 
-pub fn move(hand: Hand, to: Point) {
+pub fn move(hand: Hand, to: Position) {
   @pointer = to
   if edit @held is some(held) and held.hand == hand {
     var built = player.setup.chamber

@@ -19,7 +19,7 @@ pub fn find_cell(column: Int, row: Int) -> Cell? { cell_at(try Column.of(column)
 pub fn column_of(cell: Cell) -> Column { cell % columns }
 pub fn row_of(cell: Cell) -> Row { cell / columns }
 
-// Whether a point is on the board or its frame.
+// Whether a position is on the board or its frame.
 pub fn is_near(x: F64, y: F64) -> Bool {
   -1.5 <= x <= F64(columns) + 1.5 and -1.5 <= y <= F64(rows) + 1.5
 }

@@ -3,10 +3,11 @@ import json { Json }
 import vectors { Vec2, vec2 }
 import ./board { Cell, Field }
 
-pub type Point = Vec2<F64>
+// In the board's cells, from its top left corner.
+pub type Position = Vec2<F64>
 
 // The mirror runs down the middle of column 30, so that one jet can sit on it.
-pub fn reflection(point: Point) -> Point { vec2(61.0 - point.x, point.y) }
+pub fn reflection(at: Position) -> Position { vec2(61.0 - at.x, at.y) }
 
 // Nothing can be built in the top rows, so the feed and the flue always have room.
 pub const first_row = 6
@@ -27,8 +28,8 @@ pub type Percent = Int where 0 <= it <= 100
 pub data Jet { column: JetColumn, row: JetRow, aim: Aim = 0, strength: Percent = 100 }
 pub Jet is Json
 
-// The jet whose mouth is as near to this point as a jet's can be.
-pub fn Jet.moved_to(self, mouth: Point) -> Jet {
+// The jet whose mouth is as near to this position as a jet's can be.
+pub fn Jet.moved_to(self, mouth: Position) -> Jet {
   Jet {
     ..self,
     column: mouth.x.floor().to_int_clamped(jet_half_width, board.columns - jet_half_width - 1),
@@ -36,7 +37,7 @@ pub fn Jet.moved_to(self, mouth: Point) -> Jet {
   }
 }
 
-pub fn Jet.mouth(self) -> Point { vec2(F64(@column) + 0.5, F64(@row)) }
+pub fn Jet.mouth(self) -> Position { vec2(F64(@column) + 0.5, F64(@row)) }
 
 // The cells that the parts of its mouth open into.
 pub fn Jet.outlets(self) -> List<Cell> {
@@ -60,7 +61,7 @@ pub fn Jet.target(self) -> Cell {
   board.cell_at(@column, @row - 1)
 }
 
-pub fn Jet.direction(self) -> Point {
+pub fn Jet.direction(self) -> Position {
   angle = F64(@aim).to_radians()
   vec2(angle.sin(), -angle.cos())
 }
@@ -75,7 +76,7 @@ pub Chamber is Json
 pub const wall_radius = 1.2
 
 // Builds a wall along a line.
-pub fn Chamber.draw(edit self, from: Point, to: Point) {
+pub fn Chamber.draw(edit self, from: Position, to: Position) {
   for cell in first_row * board.columns..board.cell_count {
     @depths[cell] = max(@depths[cell], wall_radius - distance_to_line(middle_of(cell), from, to))
   }
@@ -83,7 +84,7 @@ pub fn Chamber.draw(edit self, from: Point, to: Point) {
 
 pub const eraser_radius = 1.8
 
-pub fn Chamber.erase(edit self, from: Point, to: Point) {
+pub fn Chamber.erase(edit self, from: Position, to: Position) {
   for cell, edit depth in @depths {
     depth = min(depth, distance_to_line(middle_of(cell), from, to) - eraser_radius)
   }
@@ -113,14 +114,14 @@ fn Chamber.is_by_wall(self, cell: Cell) -> Bool {
   }))
 }
 
-fn middle_of(cell: Cell) -> Point {
+fn middle_of(cell: Cell) -> Position {
   vec2(F64(cell % board.columns) + 0.5, F64(cell / board.columns) + 0.5)
 }
 
-fn distance_to_line(point: Point, from: Point, to: Point) -> F64 {
+fn distance_to_line(at: Position, from: Position, to: Position) -> F64 {
   span = to - from
-  along = (point - from).dot(span) / max(span.length_squared(), 1e-9)
-  (point - from.mix(to, along.clamp(0.0, 1.0))).length()
+  along = (at - from).dot(span) / max(span.length_squared(), 1e-9)
+  (at - from.mix(to, along.clamp(0.0, 1.0))).length()
 }
 
 pub spec fn Jet.covers(self, cell: Int) -> Bool {

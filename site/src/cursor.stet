@@ -1,9 +1,9 @@
 // A cross that the arrow keys move, so that every tool can be used without a pointer.
 import vectors { vec2 }
 import ./bench
-import ./chamber { Point }
+import ./chamber { Position }
 
-pub var at: Point = vec2(30.5, 27.0)
+pub var at: Position = vec2(30.5, 27.0)
 
 // A click also gives the canvas the focus, and a stray Space after that shouldn't draw. So the
 // cross is hidden, and does nothing, until Tab or an arrow key brings it out.
@@ -11,8 +11,8 @@ pub var is_shown = false
 
 // In cells. It can reach the whole of the window, and of the tray.
 const long_stride = 5.0
-const top_left: Point = vec2(-3.5, 0.0)
-const bottom_right: Point = vec2(65.5, 72.0)
+const top_left: Position = vec2(-3.5, 0.0)
+const bottom_right: Position = vec2(65.5, 72.0)
 
 pub fn show() { @is_shown = true }
 

@@ -1,7 +1,7 @@
 // What a press and a drag do to the chamber.
 import vectors { vec2 }
 import ./board
-import ./chamber { Chamber, Jet, Point }
+import ./chamber { Chamber, Jet, Position }
 
 pub table Tool | title: Str | hint: Str {
   pen          | "Draw"     | "Drag in the window to draw a wall."
@@ -12,10 +12,10 @@ pub table Tool | title: Str | hint: Str {
 }
 
 pub type Gesture =
-  | drawing(last: Point)
-  | ruling(start: Point, before: Chamber)
-  | erasing(last: Point)
-  | moving(jet: Int, grip: Point)
+  | drawing(last: Position)
+  | ruling(start: Position, before: Chamber)
+  | erasing(last: Position)
+  | moving(jet: Int, grip: Position)
   | aiming(jet: Int)
 
 // A jet's knob is further from its mouth the further its valve is open.
@@ -23,12 +23,12 @@ const shortest_reach = 3.0
 const longest_reach = 11.0
 const grab_radius = 3.0
 
-pub fn knob_of(jet: Jet) -> Point {
+pub fn knob_of(jet: Jet) -> Position {
   reach = shortest_reach + (longest_reach - shortest_reach) * F64(jet.strength) / 100.0
   jet.mouth() + jet.direction() * reach
 }
 
-fn with_knob_at(jet: Jet, knob: Point) -> Jet {
+fn with_knob_at(jet: Jet, knob: Position) -> Jet {
   offset = knob - jet.mouth()
   opening = (offset.length() - shortest_reach) / (longest_reach - shortest_reach)
   degrees = offset.x.atan2(-offset.y).to_degrees().round()
@@ -40,7 +40,7 @@ fn with_knob_at(jet: Jet, knob: Point) -> Jet {
 }
 
 // Starts a gesture, unless there's nothing for the tool to do there.
-pub fn Gesture.begin(tool: Tool, at: Point, edit built: Chamber) -> Gesture? {
+pub fn Gesture.begin(tool: Tool, at: Position, edit built: Chamber) -> Gesture? {
   // A knob can reach outside the window.
   if tool == :jets and grab_jet(at, built.jets) is some(gesture) { return gesture }
   if not board.is_near(at.x, at.y) { return none }
@@ -54,8 +54,8 @@ pub fn Gesture.begin(tool: Tool, at: Point, edit built: Chamber) -> Gesture? {
 }
 
 // Takes hold of the nearest knob or body, if there's one within reach.
-fn grab_jet(at: Point, jets: [Jet]) -> Gesture? {
-  var handles = List<(Point, Gesture)>()
+fn grab_jet(at: Position, jets: [Jet]) -> Gesture? {
+  var handles = List<(Position, Gesture)>()
   for k, jet in jets {
     handles.push((jet.mouth() + vec2(0.0, 1.0), :moving(k, jet.mouth() - at)))
     handles.push((knob_of(jet), :aiming(k)))
@@ -72,7 +72,7 @@ fn add_jet(edit built: Chamber) -> Gesture? {
 }
 
 // With `is_mirrored`, whatever is done to the walls is also done to their reflection.
-pub fn Gesture.drag(edit self, to: Point, is_mirrored: Bool, edit built: Chamber) {
+pub fn Gesture.drag(edit self, to: Position, is_mirrored: Bool, edit built: Chamber) {
   match self {
     :drawing(last) => {
       for (from, end) in strokes(last, to, is_mirrored) { built.draw(from, end) }
@@ -91,7 +91,7 @@ pub fn Gesture.drag(edit self, to: Point, is_mirrored: Bool, edit built: Chamber
   }
 }
 
-fn strokes(from: Point, to: Point, is_mirrored: Bool) -> List<(Point, Point)> {
+fn strokes(from: Position, to: Position, is_mirrored: Bool) -> List<(Position, Position)> {
   if not is_mirrored { return [(from, to)] }
   [(from, to), (chamber.reflection(from), chamber.reflection(to))]
 }

@@ -6,15 +6,15 @@ import ./profile { Setting }
 import ./roaster { Roaster, steps_a_second }
 import ./setup { Setup }
 
-// Each bean's temperature in degrees, or none if it wasn't in the chamber, and the range that holds
-// nine in ten of them.
-pub data Entry { second: Int, beans: List<Int?>, low: Int, middle: Int, high: Int }
+// One second's temperatures: each bean's in degrees, or none if it wasn't in the chamber, and the
+// range that holds nine in ten of them.
+pub data Sample { second: Int, beans: List<Int?>, low: Int, middle: Int, high: Int }
 
 // A setting, and the second of the clock in which it begins. It lasts until the next one's.
 pub data Spell { second: Int, setting: Setting }
 
-// A roast can be left on for ever, so a full journal forgets every other entry.
-const most_entries = 200
+// A roast can be left on for ever, so a full journal forgets every other sample.
+const most_samples = 200
 
 // A bean counts as circulating if it has finished a climb of this height within this many steps.
 // One that's pinned over a jet shakes, but gets nowhere.
@@ -23,7 +23,7 @@ const memory_steps = 10 * steps_a_second
 
 // `lowest` is the furthest down that each bean has been since its last climb.
 pub type Journal {
-  pub readonly entries: List<Entry> = [],
+  pub readonly samples: List<Sample> = [],
   pub readonly spells: List<Spell> = [],
   last_climbs: List<Int?> = List.filled(batch.size, none),
   lowest: List<Int> = List.filled(batch.size, 0),
@@ -49,7 +49,7 @@ pub fn Journal.record(edit self, roaster: Roaster, setup: Setup) {
   }
 
   if now % (@seconds_apart * steps_a_second) == 0 {
-    @add_entry(roaster.batch, now / steps_a_second)
+    @add_sample(roaster.batch, now / steps_a_second)
   }
 }
 
@@ -58,7 +58,7 @@ fn Journal.track(edit self, id: Int, y: Int, now: Int) {
   if @lowest[id] - y >= shortest_climb { (@last_climbs[id], @lowest[id]) = (now, y) }
 }
 
-fn Journal.add_entry(edit self, beans: Batch, second: Int) {
+fn Journal.add_sample(edit self, beans: Batch, second: Int) {
   degrees: List<Int?> = List.filled_by(batch.size, id => {
     if beans.places[id] is :chamber(_) { beans.beans[id].temperature / bean.degree } else { none }
   })
@@ -67,10 +67,10 @@ fn Journal.add_entry(edit self, beans: Batch, second: Int) {
   if sorted.is_empty() { return }
   (low, middle, high) =
     (sorted[sorted.size / 20], sorted[sorted.size / 2], sorted[sorted.size * 19 / 20])
-  @entries.push(Entry { second, beans: degrees, low, middle, high })
-  if @entries.size > most_entries {
+  @samples.push(Sample { second, beans: degrees, low, middle, high })
+  if @samples.size > most_samples {
     apart = @seconds_apart * 2
-    @entries.retain(entry => entry.second % apart == 0)
+    @samples.retain(sample => sample.second % apart == 0)
     @seconds_apart = apart
   }
 }

@@ -1,7 +1,7 @@
 // The labels and guides that lie over the canvas.
 import ./bench
 import ./board
-import ./chamber { Jet, Point }
+import ./chamber { Jet, Position }
 import ./cursor
 import ./gauges
 import ./gesture
@@ -32,7 +32,7 @@ pub view Overlay(fit: Fit) {
   </svg>
 }
 
-view Cross(at: Point, is_down: Bool) {
+view Cross(at: Position, is_down: Bool) {
   <g class="cross" class.down={is_down}>
     <line x1={at.x - 2.0} x2={at.x + 2.0} y1={at.y} y2={at.y}/>
     <line x1={at.x} x2={at.x} y1={at.y - 2.0} y2={at.y + 2.0}/>
@@ -52,7 +52,7 @@ view TrayLabels(fit: Fit) {
   }
 }
 
-view Brush(at: Point) {
+view Brush(at: Position) {
   radius = if bench.tool == :eraser { chamber.eraser_radius } else { chamber.wall_radius }
 
   <circle class="brush" cx={at.x} cy={at.y} r={radius}/>

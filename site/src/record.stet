@@ -59,7 +59,7 @@ pub fn Record.of(
 
   machine = roast.roaster
   var curve =
-    roast.journal.entries.map(entry => Reading { second: entry.second, celsius: entry.middle })
+    roast.journal.samples.map(sample => Reading { second: sample.second, celsius: sample.middle })
 
   // The journal of a long roast skips some seconds, so it may stop short of the drop.
   if machine.drop is some(drop) and curve.last()?.second != drop.second {

@@ -20,7 +20,7 @@ fn record_of(roast: World) -> Record {
   Record.of(0, 1, roast, Cupping.of_roast(roast.roaster, :medium), recipe)
 }
 
-test "the curve reaches the drop, even if that comes between the journal's entries" {
+test "the curve reaches the drop, even if that comes between the journal's samples" {
   setup = Setup.of(:fountain)
   var roast = World.new(1)
   while roast.roaster.seconds() < 3 { roast.step(setup) }

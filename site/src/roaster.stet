@@ -3,7 +3,7 @@
 import json { Json }
 import ./air { Air, Blast, Filling }
 import ./batch { Batch }
-import ./bean { Bean, Gust }
+import ./bean { Gust }
 import ./board { Cell, Field }
 import ./chamber { Jet }
 import ./grade { Grade }
@@ -20,6 +20,9 @@ const top_jet_speed = 1.6
 // These are in the order that they happen. While the batch is `dropping`, the walls and the jets
 // are swung out of its way.
 pub type Phase = loading | roasting | dropping | done
+
+// Until the drop, the chamber is shut: the batch is in it, or is pouring in.
+pub fn Phase.is_shut(self) -> Bool { self is :loading | :roasting }
 
 // First crack comes once more beans than this have cracked.
 const early_cracks = 120
@@ -55,7 +58,7 @@ pub fn Roaster.new(seed: u32) -> Roaster {
   Roaster { batch: Batch.new(seed) }
 }
 
-pub fn Roaster.is_shut(self) -> Bool { @phase is :loading | :roasting }
+pub fn Roaster.is_shut(self) -> Bool { @phase.is_shut() }
 
 // The roast's clock. It starts when the pour ends, and stops at the drop.
 pub fn Roaster.seconds(self) -> Int { @roasting_steps / steps_a_second }
@@ -153,9 +156,7 @@ pub fn Roaster.step(edit self, setup: Setup) {
   @cool_air(gusts)
   if @phase == :roasting { @roasting_steps += 1 }
   @batch.step(solids, gusts)
-  if @phase is :loading | :roasting
-      and @first_crack is none
-      and @batch.count_cracked() > early_cracks {
+  if @phase.is_shut() and @first_crack is none and @batch.count_cracked() > early_cracks {
     @first_crack = @roasting_steps / steps_a_second
   }
 

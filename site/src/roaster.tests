@@ -286,8 +286,7 @@ fn fingerprint(beans: Batch) -> Int {
   sum
 }
 
-// These were taken before there was any knocking.
-test "a batch that isn't knocked roasts exactly as it always has" {
+test "each ready-made chamber keeps its roast's fingerprint, if it isn't knocked" {
   set_time_limit(4m)
   expect Design.all.map(design => fingerprint(roast(Setup.of(design), 40).batch))
     == [450925782, 458292986, 291966686, 629726404, 295655403, 695805268]

@@ -1,5 +1,5 @@
 // A batch's life: it's loaded, stepped, knocked, dropped, scored and logged.
-import ./chamber { Point }
+import ./chamber { Position }
 import ./cupping { Cupping }
 import ./designs { Design }
 import ./gauges
@@ -36,8 +36,6 @@ tested claim if @world.roaster.last_knock is not none {
 tested claim gauges.report.seconds == @world.roaster.seconds()
   and player.setting == @world.roaster.setting(player.setup)
 
-pub live is_roasting = gauges.report.phase is :loading | :roasting
-
 // The report can be a few steps behind the pour's end or the drop, so this asks the roaster.
 pub live can_knock = not @is_paused and @world.roaster.can_knock()
 
@@ -67,7 +65,7 @@ fn judge() {
 pub fn toggle_pause() { @is_paused = not @is_paused }
 pub fn toggle_fast() { @is_fast = not @is_fast }
 
-pub fn follow_bean_at(at: Point) {
+pub fn follow_bean_at(at: Position) {
   @world.follow_bean_at(at.to_f32())
   publish()
 }

@@ -4,7 +4,7 @@ import gpu
 import graphics
 import shading { vec2 }
 import ./bench
-import ./chamber { Point }
+import ./chamber { Position }
 import ./cursor
 import ./draw/picture { Picture }
 import ./labels { Fit }
@@ -62,7 +62,7 @@ task play {
   }
 }
 
-fn place_of(event: PointerEvent) -> Point {
+fn place_of(event: PointerEvent) -> Position {
   camera = layout.camera(F32(event.width), F32(event.height))
   uv = vec2(F32(event.x / max(event.width, 1.0)), F32(event.y / max(event.height, 1.0)))
   (camera.top_left + uv * camera.size).to_f64()

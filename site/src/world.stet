@@ -49,7 +49,7 @@ pub fn World.step(edit self, setup: Setup) {
   }
 }
 
-// Follows the bean that's nearest to this point, or none if there's none near.
+// Follows the bean that's nearest to this position, or none if there's none near.
 pub fn World.follow_bean_at(edit self, at: Vec2) {
   claim identical(@roaster, old @roaster)
 

@@ -6,7 +6,7 @@ test "a roast that's left on keeps a journal of bounded size, from its start" {
   setup = Setup { ..Setup.of(:bucket), blower: 0 }
   var world = World.new(1)
   for _ in 0..210 * 60 { world.step(setup) }
-  seconds = world.journal.entries.map(entry => entry.second)
+  seconds = world.journal.samples.map(sample => sample.second)
   expect seconds == List.filled_by(104, k => k * 2)
 }
 

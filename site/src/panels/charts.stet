@@ -2,7 +2,7 @@
 import ../bean
 import ../gauges { Followed }
 import ../grade { Grade }
-import ../journal { Entry, Spell }
+import ../journal { Sample, Spell }
 import ../logbook
 import ../player
 import ../profile { Profile, Setting }
@@ -28,7 +28,7 @@ const shortest_span = 75
 live now = gauges.report.seconds
 
 // The profile from the present second on, if it's switched on and the batch is still in.
-live coming = if session.is_roasting and player.setup.steering != :off {
+live coming = if gauges.is_shut and player.setup.steering != :off {
   spells_from(@now, player.setup.profile)
 } else {
   List<Spell>()
@@ -53,15 +53,15 @@ fn x_at(second: Int, seconds: Int) -> F64 { F64(second) * width / F64(seconds) }
 fn y_of(celsius: Int) -> F64 { curve_height * (1.0 - min(F64(celsius) / top_celsius, 1.0)) }
 fn corner(x: F64, y: F64) -> Text { "{x.to_fixed(1)},{y.to_fixed(1)}" }
 
-// An SVG line through the entries that have a temperature.
-fn points(entries: [Entry], seconds: Int, celsius_of: fn(Entry) -> Int?) -> List<Text> {
-  entries.filter_map(entry => corner(x_at(entry.second, seconds), y_of(try celsius_of(entry))))
+// The corners of an SVG line through the samples that have a temperature.
+fn corners_for(samples: [Sample], seconds: Int, celsius_of: fn(Sample) -> Int?) -> List<Text> {
+  samples.filter_map(sample => corner(x_at(sample.second, seconds), y_of(try celsius_of(sample))))
 }
 
 pub view Curve() {
-  live entries = gauges.entries
-  live band = points(@entries, @span, entry => entry.high)
-    + points(@entries, @span, entry => entry.low).reversed()
+  live samples = gauges.samples
+  live band = corners_for(@samples, @span, sample => sample.high)
+    + corners_for(@samples, @span, sample => sample.low).reversed()
 
   <figure>
     <figcaption>"Bean temperature" <small>"The band holds nine in ten"</small></figcaption>
@@ -87,11 +87,14 @@ pub view Curve() {
         />
       }
       <polygon class="band" points={@band.join(" ")}/>
-      <polyline class="middle" points={points(@entries, @span, entry => entry.middle).join(" ")}/>
+      <polyline
+        class="middle"
+        points={corners_for(@samples, @span, sample => sample.middle).join(" ")}
+      />
       if gauges.followed is some(followed) {
         <polyline
           class="followed"
-          points={points(@entries, @span, entry => entry.beans[followed.id]).join(" ")}
+          points={corners_for(@samples, @span, sample => sample.beans[followed.id]).join(" ")}
         />
       }
       for knob in Knob.all { <Strip knob={knob}/> }

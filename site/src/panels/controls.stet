@@ -89,7 +89,7 @@ view MainButton() {
     on.click={
       // The second half of a double click would do the next job.
       if event.click_count > 1 { return }
-      if session.is_roasting { session.drop_batch() } else { session.new_batch() }
+      if gauges.is_shut { session.drop_batch() } else { session.new_batch() }
     }
   >
     match gauges.report.phase {
